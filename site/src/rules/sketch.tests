@@ -1,0 +1,22 @@
+// Helpers that build villages for tests.
+import ./village { Cell, Column, Hill, Row, Village }
+
+// Each roof and each chimney's top is given as (column, row).
+pub fn sketch(
+  roofs: [(Column, Row)],
+  chimneys: [(Column, Row)] = [],
+  hill: Hill = :saddle,
+) -> Village {
+  var village = Village(hill)
+  for (column, row) in roofs { village.put_roof(Cell { column, row }) }
+  for (column, row) in chimneys { village.put_chimney(Cell { column, row }) }
+  village
+}
+
+// Generated roofs are seldom level, so this gathers them into four rows, where strings are common.
+pub fn crowded(hill: Hill, roofs: [Cell], chimneys: [Cell]) -> Village {
+  var village = Village(hill)
+  for cell in roofs { village.put_roof(Cell { ..cell, row: 5 + cell.row % 4 }) }
+  for cell in chimneys { village.put_chimney(cell) }
+  village
+}

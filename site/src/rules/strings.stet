@@ -1,0 +1,111 @@
+// Where the villagers stretch their strings, and how chimneys divide them into notes.
+import ./village { Column, Row, Village, columns, rows }
+
+pub type Length = Int where 1 <= it < columns
+
+// A stretch of one row, from the middle of one plot to the middle of another. A string is a Span,
+// and so is each of its parts, which is called a note.
+pub data Span { row: Row, left: Column, right: Column } where left < right
+
+pub fn Span.length(self) -> Length { @right - @left }
+
+// Two roofs are in the same row, and no earth, wall or other roof comes between them.
+pub spec fn see_each_other(village: Village, row: Row, left: Column, right: Column) -> Bool {
+  village.at(left, row) == :roof
+    and village.at(right, row) == :roof
+    and every between in left + 1..right { village.at(between, row) is :air | :chimney }
+}
+
+// All the village's strings, in the order of their left ends.
+pub fn strings_of(village: Village) -> List<Span> {
+  claim every string in result {
+    see_each_other(village, string.row, string.left, string.right)
+  }
+
+  claim every row in 0..rows {
+    every left in 0..columns {
+      every right in left + 1..columns {
+        if see_each_other(village, row, left, right) { result.has(Span { row, left, right }) }
+      }
+    }
+  }
+
+  // No string is listed twice.
+  claim every i in 1..result.size { result[i - 1].left < result[i].left }
+
+  // No string slopes, or passes through the hill or through anyone's home.
+  claim every string in result { hangs_free(village, string) }
+
+  var found = List<Span>()
+  for left in 0..columns {
+    if string_from(village, left) is some(string) { found.push(string) }
+  }
+
+  found
+}
+
+// This goes by the plots' own numbers, so it doesn't share a mistake in `Village.at`.
+spec fn hangs_free(village: Village, string: Span) -> Bool {
+  every column in string.left..=string.right {
+    plot = village.plots[column]
+    if column == string.left or column == string.right {
+      plot.storeys > 0 and plot.ground + plot.storeys == string.row
+    } else {
+      plot.ground <= string.row and (plot.storeys == 0 or plot.ground + plot.storeys < string.row)
+    }
+  }
+}
+
+// Looks to the right from a plot's roof, as far as the first solid thing.
+fn string_from(village: Village, left: Column) -> Span? {
+  plot = village.plots[left]
+  if not plot.has_house() { return none }
+  row = plot.roof_row()
+  for right in left + 1..columns {
+    match village.at(right, row) {
+      :roof => return Span { row, left, right }
+      :wall | :earth => return none
+      :air | :chimney => continue
+    }
+  }
+
+  none
+}
+
+// The notes of one string, from left to right.
+pub fn parts_of(village: Village, string: Span) -> List<Span> {
+  claim result.sum(part => Int(part.length())) == string.length()
+
+  // The parts run from one end of the string to the other, with no gap and no overlap.
+  claim result.size > 0
+    and result[0].left == string.left
+    and result[result.size - 1].right == string.right
+  claim every i in 1..result.size { result[i - 1].right == result[i].left }
+  claim every part in result { is_part(village, string, part) }
+
+  var parts = List<Span>(), left = string.left
+  for column in string.left + 1..string.right {
+    if village.at(column, string.row) == :chimney {
+      parts.push(Span { row: string.row, left, right: column })
+      left = column
+    }
+  }
+
+  parts.push(Span { ..string, left })
+  parts
+}
+
+// A part ends only where its string does or at a chimney, and no chimney touches it in between.
+pub spec fn is_part(village: Village, string: Span, part: Span) -> Bool {
+  part.row == string.row
+    and string.left <= part.left
+    and part.right <= string.right
+    and (part.left == string.left or village.at(part.left, part.row) == :chimney)
+    and (part.right == string.right or village.at(part.right, part.row) == :chimney)
+    and every between in part.left + 1..part.right { village.at(between, part.row) != :chimney }
+}
+
+// Every note that can be played in the village.
+pub fn notes_of(village: Village) -> List<Span> {
+  strings_of(village).flat_map(string => parts_of(village, string))
+}
