@@ -1,0 +1,49 @@
+fn notes_with(lengths: [Length]) -> List<Span> {
+  List.filled_by(lengths.size, i => Span { row: i % 15, left: 0, right: lengths[i] })
+}
+
+fn chosen(lengths: [Length]) -> List<List<Length>> {
+  choose_chords(notes_with(lengths)).map(chord => chord.lengths())
+}
+
+test "a village with too few lengths plays nothing, a solo or a duet" {
+  expect chosen([]) == []
+  expect chosen([7, 7, 7]) == [[7]]
+  expect chosen([4, 12, 4]) == [[12, 4]]
+}
+
+// Over 12, the ratio 3:2:1 scores 5 + 4 + 3. Over 8, 4:3:2 scores 7 + 3 + 5. Over 7, there's only
+// 7:6:4, which scores 13 + 11 + 5.
+test "each bass gets its simplest chord, and the simplest of those comes first" {
+  expect chosen([7, 4, 12, 6, 8]) == [[12, 8, 4], [8, 6, 4], [7, 6, 4]]
+}
+
+test "a full concert leaves out the roughest basses" {
+  expect chosen([29, 23, 1, 2, 3, 4, 6, 8, 12, 16]).map(chord => chord[0]).sorted()
+    == [3, 4, 6, 8, 12, 16]
+}
+
+// This scores every triad, and goes down them in order, skipping a bass that it has had.
+fn slow_scores(lengths: [Length]) -> List<Int> {
+  var scored = List<(Int, Length)>()
+  for a in lengths {
+    for b in lengths.filter(b => b < a) {
+      for c in lengths.filter(c => c < b) {
+        scored.push((complexity(a, b) + complexity(b, c) + complexity(c, a), a))
+      }
+    }
+  }
+
+  var scores = List<Int>(), basses = Set<Length>()
+  for (score, bass) in scored.sorted() {
+    if not basses.has(bass) and scores.size < 6 { scores.push(score) }
+    basses.add(bass)
+  }
+
+  scores
+}
+
+test "the concert is as simple as a search of every triad finds" (lengths: List<Length>) {
+  triads = choose_chords(notes_with(lengths)).filter(chord => chord.notes().size == 3)
+  expect triads.map(chord => chord.complexity()) == slow_scores(lengths)
+}
