@@ -15,6 +15,7 @@ pub data Plot { ground: Row, storeys: Row = 0, chimney: Row = 0 }
   where ground + storeys + chimney < rows and (storeys > 0 or chimney == 0)
 
 pub fn Plot.has_house(self) -> Bool { @storeys > 0 }
+pub fn Plot.is_tower(self) -> Bool { @storeys >= 4 }
 pub fn Plot.roof_row(self) -> Row { @ground + @storeys }
 pub fn Plot.top_row(self) -> Row { @ground + @storeys + @chimney }
 
