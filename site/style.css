@@ -8,6 +8,12 @@
 :root {
   color-scheme: dark;
   --background: #17202a;
+  --card: #1f2a36;
+  --popover: #1f2a36;
+  --border: #33414f;
+  --cream: #f8ecd4;
+  --gold: #ffd27a;
+  --gutter: clamp(12px, 2vw, 24px);
   --radius: 10px;
   --font-heading: "Iowan Old Style", "Palatino Linotype", Palatino, Georgia, serif;
 }

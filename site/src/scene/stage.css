@@ -13,10 +13,12 @@
   user-select: none;
 }
 
-svg {
+.layers > :global(svg) {
   position: absolute;
   inset: 0;
   width: 100%;
   overflow: visible;
   will-change: transform;
 }
+
+.changing { opacity: .35 }

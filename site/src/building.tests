@@ -1,0 +1,91 @@
+import test_tabs { css, open_tab }
+import ./player { aim, caption, click_cell, lengths, opening_lengths }
+
+with test_tabs
+
+test "a roof is previewed, built, undone and redone" {
+  tab = open_tab("/")
+  aim(tab, 11, 4)
+  expect caption(tab) == "Plot 12, height 4. Adds B5 (2)."
+  expect lengths(tab, ".planned") == "2" and lengths(tab) == opening_lengths
+
+  // The second click changes nothing, so it mustn't take a step of Undo.
+  click_cell(tab, 11, 4)
+  click_cell(tab, 11, 4)
+  expect lengths(tab) == "8 20 6 18 3 16 15 3 9 2 5"
+  expect tab.count(css(`.wire[d="M480 447H560"]`)) == 1
+  tab.click("Undo")
+  expect lengths(tab) == opening_lengths and tab.is_disabled("Undo")
+  tab.click("Redo")
+  expect lengths(tab) == "8 20 6 18 3 16 15 3 9 2 5" and tab.is_disabled("Redo")
+}
+
+test "a tower warns of the strings that it would block, and they return when it's removed" {
+  tab = open_tab("/")
+  aim(tab, 16, 8)
+  expect caption(tab) == "Plot 17, height 8. Loses C3 (15), E5 (3), A3 (9), G4 (5)."
+  expect lengths(tab, ".doomed") == "15 3 9 5"
+  click_cell(tab, 16, 8)
+  expect lengths(tab) == "8 20 6 18 3 16"
+  tab.click("Remove")
+  click_cell(tab, 16, 3)
+  expect lengths(tab) == opening_lengths
+}
+
+test "a chimney divides a string, and removing one joins the parts" {
+  tab = open_tab("/")
+  tab.click("Chimney")
+  click_cell(tab, 18, 5)
+  expect lengths(tab) == "8 20 6 18 3 16 15 3 9 3 2"
+  tab.click("Remove")
+  click_cell(tab, 9, 11)
+  expect lengths(tab) == "28 24 19 15 3 9 3 2"
+}
+
+test "every note is drawn with each end on a peg or a chimney" {
+  tab = open_tab("/")
+  holds = tab.bounding_boxes(css(".peg, .chimney"))
+  for wire in tab.bounding_boxes(css(".note")) {
+    y = wire.y + wire.height
+    for x in [wire.x, wire.x + wire.width] {
+      expect holds.any(box => box.x <= x <= box.x + box.width and box.y <= y <= box.y + box.height)
+    }
+  }
+}
+
+test "a drag builds once, where it ends" {
+  tab = open_tab("/")
+  aim(tab, 16, 13)
+  tab.pointer_down()
+  aim(tab, 11, 4)
+  tab.pointer_up()
+  expect lengths(tab) == "8 20 6 18 3 16 15 3 9 2 5"
+}
+
+test "Escape, a drag out of the picture, a right click and a broken touch build nothing" {
+  tab = open_tab("/")
+  aim(tab, 16, 8)
+  tab.pointer_down()
+  tab.press("escape")
+  tab.pointer_up()
+
+  aim(tab, 16, 9)
+  tab.pointer_down()
+  aim(tab, 16, -3)
+  tab.pointer_up()
+
+  tab.right_click(css("#village"))
+  tab.finger_down(css("#village"), 680.0, 300.0)
+  tab.cancel_touch()
+  expect tab.is_disabled("Undo") and tab.count(css(".plan")) == 0
+}
+
+test "the keyboard can build, and its aim stops at the edge" {
+  tab = open_tab("/")
+  tab.focus(css("#village"))
+  for _ in 0..12 { tab.press("up") }
+  tab.press("right")
+  expect caption(tab) == "Plot 17, height 14. Loses 10 notes."
+  tab.press("enter")
+  expect lengths(tab) == ""
+}

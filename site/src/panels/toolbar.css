@@ -1,0 +1,22 @@
+.toolbar {
+  display: flex;
+  flex-wrap: wrap;
+  align-items: center;
+  gap: 10px 16px;
+  max-width: 1280px;
+  margin-inline: auto;
+  padding: 14px var(--gutter) 0;
+}
+
+.tools, .cluster { display: flex; align-items: center; gap: 6px }
+button { min-height: 42px }
+
+.tools [aria-pressed=true] { background: var(--cream); border-color: var(--cream); color: #232a38 }
+
+.caption { flex-basis: 100%; min-height: 1lh; margin: 0; color: var(--cream) }
+
+@media (width < 700px) {
+  .tools { flex-basis: 100% }
+  .tools button { flex: 1; flex-direction: column; gap: 2px; height: auto; padding: 7px 0 5px }
+  .caption { min-height: 2lh }
+}

@@ -1,0 +1,53 @@
+// The tools, and a line that says what the chosen one is about to do.
+import icons { Icon }
+import ../rules/tools { Tool }
+import ../state/hand
+import ../state/town
+
+pub view Toolbar() {
+  <div class="toolbar">
+    <div class="tools" role="group" aria-label="Tools">
+      for tool in Tool.all {
+        <button aria-pressed={hand.tool == tool} on.click={hand.pick_up(tool)}>
+          <ToolIcon tool={tool}/>
+          {tool.label}
+        </button>
+      }
+    </div>
+    <div class="cluster">
+      <button
+        class="ghost icon"
+        aria-label="Undo"
+        data-tip="Undo"
+        disabled={not town.history.can_undo()}
+        on.click={town.step_back()}
+      >
+        <Icon name={icons.undo_2}/>
+      </button>
+      <button
+        class="ghost icon"
+        aria-label="Redo"
+        data-tip="Redo"
+        disabled={not town.history.can_redo()}
+        on.click={town.step_forward()}
+      >
+        <Icon name={icons.redo_2}/>
+      </button>
+    </div>
+    <p class="caption" role="status">{caption()}</p>
+  </div>
+}
+
+view ToolIcon(tool: Tool) {
+  match tool {
+    :house => <Icon name={icons.house}/>
+    :chimney => <Icon name={icons.brick_wall}/>
+    :remove => <Icon name={icons.pickaxe}/>
+  }
+}
+
+fn caption() -> Text {
+  cell = hand.aim else return hand.tool.hint
+  outcome = hand.change?.describe() else hand.tool.hint
+  "Plot {cell.column + 1}, height {cell.row}. {outcome}"
+}

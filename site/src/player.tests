@@ -1,0 +1,22 @@
+// Helpers that use the page as a person would.
+import test_tabs { BrowserTab, css }
+
+// Plots are 40 units apart in the picture, and rows are 36.
+pub fn aim(tab: BrowserTab, column: Int, row: Int) {
+  tab.point_at(css("#village"), F64(40 + 40 * column), F64(598 - 36 * row))
+}
+
+pub fn click_cell(tab: BrowserTab, column: Int, row: Int) {
+  aim(tab, column, row)
+  tab.pointer_down()
+  tab.pointer_up()
+}
+
+// The lengths that are written on the notes that match, as in "8 20".
+pub fn lengths(tab: BrowserTab, selector: Str = ".note:not(.planned)") -> Text {
+  tab.texts(css("{selector} .name")).map(label => Text(label.cut(' ').0)).join(" ")
+}
+
+pub fn caption(tab: BrowserTab) -> Text { tab.texts(css(".caption")).join("") }
+
+pub const opening_lengths = "8 20 6 18 3 16 15 3 9 5"

@@ -1,0 +1,43 @@
+// What the player can do to a cell, and how to say beforehand what it would change.
+import ./harmony { note_name }
+import ./strings { Span, notes_of }
+import ./village { Cell, Village }
+
+pub table Tool | label: Str | hint: Str {
+  house        | "House"    | "Pick a spot in the sky to raise a roof there. Level roofs get a string."
+  chimney      | "Chimney"  | "Pick a spot on a string, and a chimney rises to divide it into two notes."
+  remove       | "Remove"   | "Pick a house or a chimney to take it down."
+}
+
+pub fn Tool.applied_to(self, village: Village, cell: Cell) -> Village {
+  var changed = village
+  match self {
+    :house => changed.put_roof(cell)
+    :chimney => changed.put_chimney(cell)
+    :remove => changed.take_down(cell)
+  }
+
+  changed
+}
+
+pub data Change { gained: List<Span>, lost: List<Span> }
+
+pub fn Change.between(before: Village, after: Village) -> Change {
+  (had, has) = (notes_of(before), notes_of(after))
+  Change {
+    gained: has.filter(note => not had.has(note)),
+    lost: had.filter(note => not has.has(note)),
+  }
+}
+
+pub fn Change.describe(self) -> Text {
+  var sentences = List<Text>()
+  if not @gained.is_empty() { sentences.push("Adds {listed(@gained)}.") }
+  if not @lost.is_empty() { sentences.push("Loses {listed(@lost)}.") }
+  if sentences.is_empty() { "No string changes." } else { sentences.join(" ") }
+}
+
+fn listed(notes: [Span]) -> Text {
+  if notes.size > 4 { return "{notes.size} notes" }
+  notes.map(note => "{note_name(note.length())} ({note.length()})").join(", ")
+}

@@ -1,0 +1,35 @@
+// The player's tool, and where it's aimed.
+import ../rules/tools { Change, Tool }
+import ../rules/village { Cell, Village, columns, rows }
+import ./town
+
+pub var tool = Tool.house
+pub var aim: Cell? = none
+
+// The village that the tool would leave, unless it would change nothing.
+pub live proposal: Village? = proposed_village()
+pub live change: Change? = @proposal.map(after => Change.between(town.village, after))
+
+fn proposed_village() -> Village? {
+  after = @tool.applied_to(town.village, try @aim)
+  if after == town.village { none } else { after }
+}
+
+pub fn pick_up(chosen: Tool) { @tool = chosen }
+pub fn aim_at(cell: Cell?) { @aim = cell }
+
+// The first press of an arrow key only shows the aim, in the middle of the sky.
+pub fn move_aim(across: Int, up: Int) {
+  @aim = if @aim is some(cell) {
+    Cell {
+      column: (cell.column + across).clamp(0, columns - 1),
+      row: (cell.row + up).clamp(0, rows - 1),
+    }
+  } else {
+    Cell { column: columns / 2, row: rows / 2 }
+  }
+}
+
+pub fn use_tool() {
+  if @proposal is some(after) { town.change_to(after) }
+}
