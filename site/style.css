@@ -29,12 +29,6 @@ main {
 
 :where(.painted *) { fill: var(--lit-paint) }
 
-.masthead {
-  position: absolute;
-  inset: 0 0 auto;
-  z-index: 1;
-  padding: 14px 24px;
-  color: var(--sky-ink);
+@media (prefers-reduced-motion: reduce) {
+  .stage * { animation: none !important; transition: none !important }
 }
-
-.masthead h1 { font-size: clamp(1.2rem, 2.6vw, 1.9rem); font-weight: 600 }

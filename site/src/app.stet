@@ -1,12 +1,15 @@
 import widgets/tooltips { Tooltips }
+import ./panels/masthead { Masthead }
 import ./panels/toolbar { Toolbar }
 import ./scene/stage { Stage }
+import ./sound/speaker { Speaker }
+import ./sound/synth { Synth }
+
+with Speaker = Synth {}
 
 view Page() {
   <main class="dark">
-    <header class="masthead">
-      <h1>"The Village Wind Harp"</h1>
-    </header>
+    <Masthead/>
     <Stage/>
     <Toolbar/>
     <Tooltips/>

@@ -1,5 +1,7 @@
 // Helpers that use the page as a person would.
 import test_tabs { BrowserTab, css }
+import ./rules/strings { Span }
+import ./sound/speaker { Speaker, Touch }
 
 // Plots are 40 units apart in the picture, and rows are 36.
 pub fn aim(tab: BrowserTab, column: Int, row: Int) {
@@ -20,3 +22,17 @@ pub fn lengths(tab: BrowserTab, selector: Str = ".note:not(.planned)") -> Text {
 pub fn caption(tab: BrowserTab) -> Text { tab.texts(css(".caption")).join("") }
 
 pub const opening_lengths = "8 20 6 18 3 16 15 3 9 5"
+
+pub data Silence {}
+
+pub Silence is Speaker {
+  fn switch(self, _is_on: Bool) {}
+  fn sound(self, _note: Span, _touch: Touch, _strength: F64) {}
+}
+
+// The lengths that have been sounded in one way so far.
+pub fn heard(touch: Touch) -> List<Int> {
+  Speaker.sound.calls
+    .filter(call => call.args.touch == touch)
+    .map(call => Int(call.args.note.length()))
+}

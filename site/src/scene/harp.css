@@ -10,3 +10,23 @@ text {
 .planned text { font-weight: 700 }
 .doomed .wire { stroke: #e5484d; opacity: .6 }
 .doomed text { opacity: 0 }
+
+.vibration { --glow: calc(.66 + var(--night) * .18); animation: vanish 3s ease-in forwards }
+.fading { animation: settle 3s ease-out forwards }
+.blur { fill: currentColor; opacity: .45 }
+.ratio { font-size: 10px; font-style: italic }
+
+.swinging {
+  fill: none;
+  stroke: currentColor;
+  stroke-width: 2;
+  vector-effect: non-scaling-stroke;
+  animation: swing 90ms ease-in-out infinite alternate;
+}
+
+.sympathy .blur { opacity: .3 }
+.sympathy .swinging { stroke-width: 1 }
+
+@keyframes swing { to { scale: 1 -1 } }
+@keyframes settle { to { scale: 1 .15 } }
+@keyframes vanish { to { opacity: 0 } }

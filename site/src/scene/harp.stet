@@ -1,6 +1,7 @@
 // The strings, drawn one note at a time.
-import ../rules/harmony { note_name }
-import ../rules/strings { Span }
+import ../rules/harmony { note_name, ratio }
+import ../rules/strings { Length, Span }
+import ../state/ringing { Ring }
 import ./layout { middle_x, plot_x, string_y }
 
 // What would become of a note if the tool were used.
@@ -13,6 +14,33 @@ pub view Note(note: Span, fate: Fate) {
     <path class="wire" d="M{plot_x(note.left)} {@y}H{plot_x(note.right)}"/>
     <text class="name" x={middle_x(note)} y={@y - 6}>{label(note)}</text>
   </g>
+}
+
+// The blur of a note that's sounding. One that rings in sympathy shows the ratio that made it ring.
+pub view Vibration(note: Span, ring: Ring) {
+  live half = plot_x(note.right) - middle_x(note)
+  live swing = (4.0 + ring.strength * (9.0 + F64(note.length()) * 0.6)).round()
+  live arc = "M{-@half} 0Q0 {@swing} {@half} 0"
+
+  <g
+    class="vibration"
+    class.sympathy={ring.answers is not none}
+    style.color="oklch(var(--glow) 0.16 {hue(note.length())})"
+    transform="translate({middle_x(note)} {string_y(note.row)})"
+  >
+    <g class="fading">
+      <path class="blur" d="{@arc}Q0 {-@swing} {-@half} 0"/>
+      <path class="swinging" d={@arc}/>
+    </g>
+    if ring.answers is some(other) {
+      <text class="ratio" y="16">{ratio([note.length(), other])}</text>
+    }
+  </g>
+}
+
+// The color wheel turns once in an octave, so notes that share a letter share a color.
+pub fn hue(length: Length) -> F64 {
+  (F64(length).log2() * 360.0 + 220.0).floor_mod(360.0).round()
 }
 
 // The shortest string has room only for its length.

@@ -1,8 +1,9 @@
 // The picture is a stack of layers, so that a moving string doesn't repaint the whole hill.
 import ../rules/strings { Span }
 import ../state/hand
+import ../state/ringing
 import ../state/town
-import ./harp { Fate, Note }
+import ./harp { Fate, Note, Vibration }
 import ./houses { House }
 import ./land { Land }
 import ./layout { height, width }
@@ -24,6 +25,9 @@ pub view Stage() {
         if hand.aim is some(cell) { <Plan cell={cell}/> }
         for note in town.notes key (note.row, note.left, note.right) {
           <Note note={note} fate={fate_of(note)}/>
+        }
+        for note, ring in ringing.rings key ring.id {
+          if town.notes.has(note) { <Vibration note={note} ring={ring}/> }
         }
       </Surface>
     </div>

@@ -1,6 +1,7 @@
 // The player's tool, and where it's aimed.
 import ../rules/tools { Change, Tool }
 import ../rules/village { Cell, Village, columns, rows }
+import ./ringing
 import ./town
 
 pub var tool = Tool.house
@@ -31,5 +32,9 @@ pub fn move_aim(across: Int, up: Int) {
 }
 
 pub fn use_tool() {
-  if @proposal is some(after) { town.change_to(after) }
+  ringing.wake_sound()
+  after = @proposal else return
+  gained = Change.between(town.village, after).gained
+  town.change_to(after)
+  ringing.strum(gained)
 }

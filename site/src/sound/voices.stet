@@ -1,0 +1,27 @@
+// Each voice plays into `output`, and stops by itself.
+import browser
+import ../rules/harmony { hertz }
+import ../rules/strings { Length }
+
+pub fn pluck(output: AudioNode, buffer: AudioBuffer, strength: F64) {
+  source = AudioBufferSourceNode(output.context, buffer: buffer)
+  source.connect(GainNode(output.context, gain: 0.35 * strength)).connect(output)
+  source.start()
+}
+
+// A glassy tone that swells from nothing.
+pub fn hum(output: AudioNode, length: Length, strength: F64) {
+  context = output.context
+  now = context.current_time
+  wave = PeriodicWave(context, imag: [0.0, 1.0, 0.35, 0.16, 0.05])
+  tone = OscillatorNode(context, frequency: hertz(length), periodic_wave: wave)
+  swell = GainNode(context, gain: 0)
+  swell.gain.set_target_at_time(0.12 * strength * gentleness(length), now, 0.2)
+  swell.gain.set_target_at_time(0, now + 0.7, 0.8)
+  tone.connect(swell).connect(output)
+  tone.start(now)
+  tone.stop(now + 5.0)
+}
+
+// A held note is shrill on the shortest strings, so those are played more softly.
+fn gentleness(length: Length) -> F64 { min(F64(length) / 8.0, 1.0).sqrt() }

@@ -1,0 +1,60 @@
+// Which notes are sounding. The picture and the speaker both follow from here.
+import ../rules/harmony { complexity, in_sympathy }
+import ../rules/strings { Length, Span }
+import ../sound/speaker { Speaker, Touch }
+import ./town
+
+const ring_time = 3s
+const strum_gap = 110ms
+
+// If the note rings in sympathy, `answers` is the length that set it going.
+pub data Ring { id: Int, strength: F64, answers: Length? }
+
+// A browser allows no sound until the player has done something, so at first it's waiting.
+type Sound = waiting | playing | muted
+
+var sound = Sound.waiting
+var next_id = 0
+
+pub var rings = Map<Span, Ring>()
+pub live is_audible = @sound == :playing
+
+pub fn wake_sound() {
+  if @sound == :waiting { toggle_sound() }
+}
+
+pub fn toggle_sound() {
+  @sound = if @is_audible { :muted } else { :playing }
+  Speaker.switch(@is_audible)
+}
+
+pub fn pluck(note: Span, strength: F64 = 1.0) {
+  // A strum takes a moment, in which one of its strings may be taken down.
+  if not town.notes.has(note) { return }
+  ring(note, :plucked, strength, none)
+  for other in in_sympathy(town.notes, note) {
+    if @rings.get(other) is some(current) and current.answers is none { continue }
+    share = 1.2 / F64(complexity(note.length(), other.length()))
+    ring(other, :hummed, strength * share, note.length())
+  }
+}
+
+pub action strum(notes: List<Span>) {
+  overlap if running
+
+  for note in notes {
+    pluck(note)
+    await sleep(strum_gap)
+  }
+}
+
+action ring(note: Span, touch: Touch, strength: F64, answers: Length?) {
+  overlap if running
+
+  id = @next_id
+  @next_id += 1
+  @rings[note] = Ring { id, strength, answers }
+  if @is_audible { Speaker.sound(note, touch, strength) }
+  await sleep(ring_time)
+  @rings.retain((_, other) => other.id != id)
+}
