@@ -29,6 +29,18 @@ main {
 
 :where(.painted *) { fill: var(--lit-paint) }
 
+.panels {
+  display: grid;
+  grid-template-columns: repeat(auto-fit, minmax(min(100%, 420px), 1fr));
+  gap: 28px 48px;
+  max-width: 1280px;
+  margin-inline: auto;
+  padding: 20px var(--gutter) 48px;
+}
+
+.panels h2 { margin: 0; color: var(--gold); font: 600 1.25rem var(--font-heading) }
+.panels h2 + p { margin: 2px 0 14px }
+
 @media (prefers-reduced-motion: reduce) {
   .stage * { animation: none !important; transition: none !important }
 }

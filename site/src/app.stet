@@ -1,5 +1,6 @@
 import widgets/tooltips { Tooltips }
 import ./panels/masthead { Masthead }
+import ./panels/string_list { StringList }
 import ./panels/toolbar { Toolbar }
 import ./scene/stage { Stage }
 import ./sound/speaker { Speaker }
@@ -12,6 +13,9 @@ view Page() {
     <Masthead/>
     <Stage/>
     <Toolbar/>
+    <div class="panels">
+      <StringList/>
+    </div>
     <Tooltips/>
   </main>
 }

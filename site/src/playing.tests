@@ -1,5 +1,5 @@
 import test_tabs { css, open_tab, wait }
-import ./player { Silence, click_cell, heard }
+import ./player { Silence, aim, caption, click_cell, heard }
 import ./sound/speaker { Speaker }
 
 with test_tabs, Speaker = Silence {}
@@ -22,4 +22,51 @@ test "a muted page stays muted, though its strings still move" {
   click_cell(tab, 11, 4)
   expect Speaker.switch.calls.map(call => call.args.is_on) == [true, false]
   expect Speaker.sound.calls.is_empty() and tab.count(css(".vibration")) == 6
+}
+
+test "a sweep plucks just the parts that it crosses, and builds nothing" {
+  tab = open_tab("/")
+  tab.click("Strum")
+  aim(tab, 7, 13)
+  aim(tab, 11, 8)
+  wait(1s)
+  expect heard(:plucked) == [8, 18, 16]
+  click_cell(tab, 11, 6)
+  click_cell(tab, 11, 4)
+  wait(1s)
+
+  // The 3 is plucked twice, as the pointer reaches it and by the click.
+  expect heard(:plucked)[3..].sorted() == [3, 3, 15] and tab.is_disabled("Undo")
+}
+
+test "a finger strums while it's down, and not between two touches" {
+  tab = open_tab("/")
+  tab.tap("Strum")
+  tab.finger_down(css("#village"), 700.0, 100.0)
+  tab.finger_move(css("#village"), 700.0, 250.0)
+  tab.finger_up()
+  tab.finger_down(css("#village"), 700.0, 415.0)
+  tab.finger_up()
+  expect heard(:plucked) == [20, 18, 5]
+}
+
+test "the keyboard plucks the note that it's aimed at" {
+  tab = open_tab("/")
+  tab.click("Strum")
+  tab.press_in(css("#village"), "up")
+  expect caption(tab) == "Plot 16, height 7. Plucks C3 (15)."
+  tab.press("enter")
+  expect heard(:plucked) == [15]
+}
+
+test "the list shows each string as the sum of its parts, and plucks them" {
+  tab = open_tab("/")
+  expect tab.is_visible("6 strings, 10 notes")
+  expect tab.texts(css(".string")) == [
+    "28 = 8 B3 20 G2", "24 = 6 E4 18 A2", "19 = 3 E5 16 B2", "15 = 15 C3", "12 = 3 E5 9 A3",
+    "5 = 5 G4",
+  ]
+  tab.click("Pluck B2, length 16")
+  expect heard(:plucked) == [16] and heard(:hummed) == [8, 20]
+  expect tab.texts(css("button.sympathy")) == ["8 B3", "20 G2"]
 }

@@ -1,5 +1,6 @@
 // The tools, and a line that says what the chosen one is about to do.
 import icons { Icon }
+import ../rules/harmony { note_name }
 import ../rules/tools { Tool }
 import ../state/hand
 import ../state/town
@@ -43,11 +44,19 @@ view ToolIcon(tool: Tool) {
     :house => <Icon name={icons.house}/>
     :chimney => <Icon name={icons.brick_wall}/>
     :remove => <Icon name={icons.pickaxe}/>
+    :strum => <Icon name={icons.music}/>
   }
 }
 
 fn caption() -> Text {
   cell = hand.aim else return hand.tool.hint
-  outcome = hand.change?.describe() else hand.tool.hint
-  "Plot {cell.column + 1}, height {cell.row}. {outcome}"
+  "Plot {cell.column + 1}, height {cell.row}. {outcome()}"
+}
+
+fn outcome() -> Text {
+  if hand.aimed_note is some(note) {
+    return "Plucks {note_name(note.length())} ({note.length()})."
+  }
+
+  hand.change?.describe() else hand.tool.hint
 }

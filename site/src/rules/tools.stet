@@ -7,6 +7,7 @@ pub table Tool | label: Str | hint: Str {
   house        | "House"    | "Pick a spot in the sky to raise a roof there. Level roofs get a string."
   chimney      | "Chimney"  | "Pick a spot on a string, and a chimney rises to divide it into two notes."
   remove       | "Remove"   | "Pick a house or a chimney to take it down."
+  strum        | "Strum"    | "Sweep across the strings to play them."
 }
 
 pub fn Tool.applied_to(self, village: Village, cell: Cell) -> Village {
@@ -15,6 +16,7 @@ pub fn Tool.applied_to(self, village: Village, cell: Cell) -> Village {
     :house => changed.put_roof(cell)
     :chimney => changed.put_chimney(cell)
     :remove => changed.take_down(cell)
+    :strum => {}
   }
 
   changed

@@ -1,13 +1,18 @@
 // The picture's top layer, which hears the pointer and the keys.
 import ../state/hand
+import ../state/ringing
+import ../state/town
 import ./layout { Point, height, width }
+import ./strumming { crossed, touched }
 
 // The pointer that's held down. The tool is used when it lifts, so a drag can adjust the aim.
 var pressed: Int? = none
+var last_point: Point? = none
 
 pub view Surface(children: view()) {
   <svg
     id="village"
+    class.strumming={hand.tool == :strum}
     viewBox="0 0 {width} {height}"
     role="application"
     tabindex="0"
@@ -32,20 +37,34 @@ fn point_of(event: PointerEvent) -> Point {
 fn press(event: PointerEvent) {
   if event.button != 0 { return }
   @pressed = event.id
+  @last_point = none
+  if hand.tool == :strum { ringing.strum(touched(town.notes, point_of(event))) }
   move(event)
 }
 
-fn move(event: PointerEvent) { hand.aim_at(point_of(event).cell()) }
+fn move(event: PointerEvent) {
+  point = point_of(event)
+  if hand.tool != :strum {
+    hand.aim_at(point.cell())
+  } else if @last_point is some(from) {
+    notes = crossed(town.notes, from, point)
+    if not notes.is_empty() { ringing.strum(notes) }
+  }
+
+  @last_point = point
+}
 
 fn lift(event: PointerEvent) {
   if @pressed != event.id { return }
   @pressed = none
+  if hand.tool == :strum { return }
   hand.aim_at(point_of(event).cell())
   hand.use_tool()
 }
 
 fn let_go() {
   @pressed = none
+  @last_point = none
   hand.aim_at(none)
 }
 

@@ -1,4 +1,5 @@
 // The player's tool, and where it's aimed.
+import ../rules/strings { Span }
 import ../rules/tools { Change, Tool }
 import ../rules/village { Cell, Village, columns, rows }
 import ./ringing
@@ -10,6 +11,16 @@ pub var aim: Cell? = none
 // The village that the tool would leave, unless it would change nothing.
 pub live proposal: Village? = proposed_village()
 pub live change: Change? = @proposal.map(after => Change.between(town.village, after))
+
+pub live aimed_note: Span? = if @tool == :strum and @aim is some(cell) {
+  note_in(cell)
+} else {
+  none
+}
+
+fn note_in(cell: Cell) -> Span? {
+  town.notes.last_where(note => note.row == cell.row and note.left <= cell.column <= note.right)
+}
 
 fn proposed_village() -> Village? {
   after = @tool.applied_to(town.village, try @aim)
@@ -33,6 +44,7 @@ pub fn move_aim(across: Int, up: Int) {
 
 pub fn use_tool() {
   ringing.wake_sound()
+  if @aimed_note is some(note) { ringing.strum([note]) }
   after = @proposal else return
   gained = Change.between(town.village, after).gained
   town.change_to(after)

@@ -28,7 +28,7 @@ pub fn toggle_sound() {
   Speaker.switch(@is_audible)
 }
 
-pub fn pluck(note: Span, strength: F64 = 1.0) {
+fn pluck(note: Span, strength: F64) {
   // A strum takes a moment, in which one of its strings may be taken down.
   if not town.notes.has(note) { return }
   ring(note, :plucked, strength, none)
@@ -42,8 +42,9 @@ pub fn pluck(note: Span, strength: F64 = 1.0) {
 pub action strum(notes: List<Span>) {
   overlap if running
 
+  wake_sound()
   for note in notes {
-    pluck(note)
+    pluck(note, 1.0)
     await sleep(strum_gap)
   }
 }
