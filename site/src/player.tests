@@ -1,7 +1,14 @@
 // Helpers that use the page as a person would.
-import test_tabs { BrowserTab, css }
+import test_tabs { BrowserTab, css, open_tab }
 import ./rules/strings { Span }
 import ./sound/speaker { Speaker, Touch }
+
+// With no wind, nothing sounds but what the test plays.
+pub fn open_calm() -> BrowserTab {
+  tab = open_tab("/")
+  tab.click("Calm")
+  tab
+}
 
 // Plots are 40 units apart in the picture, and rows are 36.
 pub fn aim(tab: BrowserTab, column: Int, row: Int) {
@@ -28,6 +35,7 @@ pub data Silence {}
 pub Silence is Speaker {
   fn switch(self, _is_on: Bool) {}
   fn sound(self, _note: Span, _touch: Touch, _strength: F64) {}
+  fn whoosh(self, _time: Duration, _strength: F64) {}
 }
 
 // The lengths that have been sounded in one way so far.

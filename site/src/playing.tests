@@ -1,11 +1,11 @@
-import test_tabs { css, open_tab, wait }
-import ./player { Silence, aim, caption, click_cell, heard }
+import test_tabs { css, wait }
+import ./player { Silence, aim, caption, click_cell, heard, open_calm }
 import ./sound/speaker { Speaker }
 
 with test_tabs, Speaker = Silence {}
 
 test "a new string is plucked, and its simple relations answer" {
-  tab = open_tab("/")
+  tab = open_calm()
   click_cell(tab, 11, 4)
   expect heard(:plucked) == [2] and heard(:hummed) == [8, 6, 3, 3, 5]
   expect tab.texts(css(".ratio")) == ["4:1", "3:1", "3:2", "3:2", "5:2"]
@@ -16,7 +16,7 @@ test "a new string is plucked, and its simple relations answer" {
 }
 
 test "a muted page stays muted, though its strings still move" {
-  tab = open_tab("/")
+  tab = open_calm()
   tab.click("Listen")
   tab.click("Mute")
   click_cell(tab, 11, 4)
@@ -25,7 +25,7 @@ test "a muted page stays muted, though its strings still move" {
 }
 
 test "a sweep plucks just the parts that it crosses, and builds nothing" {
-  tab = open_tab("/")
+  tab = open_calm()
   tab.click("Strum")
   aim(tab, 7, 13)
   aim(tab, 11, 8)
@@ -40,7 +40,7 @@ test "a sweep plucks just the parts that it crosses, and builds nothing" {
 }
 
 test "a finger strums while it's down, and not between two touches" {
-  tab = open_tab("/")
+  tab = open_calm()
   tab.tap("Strum")
   tab.finger_down(css("#village"), 700.0, 100.0)
   tab.finger_move(css("#village"), 700.0, 250.0)
@@ -51,7 +51,7 @@ test "a finger strums while it's down, and not between two touches" {
 }
 
 test "the keyboard plucks the note that it's aimed at" {
-  tab = open_tab("/")
+  tab = open_calm()
   tab.click("Strum")
   tab.press_in(css("#village"), "up")
   expect caption(tab) == "Plot 16, height 7. Plucks C3 (15)."
@@ -60,7 +60,7 @@ test "the keyboard plucks the note that it's aimed at" {
 }
 
 test "the list shows each string as the sum of its parts, and plucks them" {
-  tab = open_tab("/")
+  tab = open_calm()
   expect tab.is_visible("6 strings, 10 notes")
   expect tab.texts(css(".string")) == [
     "28 = 8 B3 20 G2", "24 = 6 E4 18 A2", "19 = 3 E5 16 B2", "15 = 15 C3", "12 = 3 E5 9 A3",
@@ -69,4 +69,28 @@ test "the list shows each string as the sum of its parts, and plucks them" {
   tab.click("Pluck B2, length 16")
   expect heard(:plucked) == [16] and heard(:hummed) == [8, 20]
   expect tab.texts(css("button.sympathy")) == ["8 B3", "20 G2"]
+}
+
+test "a gale sounds the notes from left to right, until it's calmed" {
+  tab = open_calm()
+  tab.click("Listen")
+  tab.click("Gale")
+  wait(3300ms)
+  expect heard(:blown) == [8, 6, 3, 3, 15, 16, 9, 5, 18, 20]
+  expect tab.count(css(".gust")) == 1
+  tab.click("Calm")
+  wait(10s)
+  expect heard(:blown).size == 10 and tab.count(css(".gust")) == 0
+}
+
+test "a breeze sounds only a band of the village's rows" {
+  tab = open_calm()
+  tab.click("Listen")
+  tab.click("Breeze")
+  wait(8s)
+  rows = Speaker.sound.calls
+    .filter(call => call.args.touch == :blown)
+    .map(call => Int(call.args.note.row))
+    .sorted()
+  expect rows.size >= 2 and rows[rows.size - 1] - rows[0] <= 4
 }

@@ -9,7 +9,8 @@
 }
 
 .tools, .cluster { display: flex; align-items: center; gap: 6px }
-button { min-height: 42px }
+.tools button, .toolbar > button { min-height: 42px }
+.segmented { margin-inline-start: auto; background: var(--card) }
 
 .tools [aria-pressed=true] { background: var(--cream); border-color: var(--cream); color: #232a38 }
 

@@ -2,8 +2,10 @@
 import icons { Icon }
 import ../rules/harmony { note_name }
 import ../rules/tools { Tool }
+import ../rules/wind { Wind }
 import ../state/hand
 import ../state/town
+import ../state/weather
 
 pub view Toolbar() {
   <div class="toolbar">
@@ -35,7 +37,18 @@ pub view Toolbar() {
         <Icon name={icons.redo_2}/>
       </button>
     </div>
+    <WindChoice/>
     <p class="caption" role="status">{caption()}</p>
+  </div>
+}
+
+view WindChoice() {
+  <div class="segmented" role="group" aria-label="Wind">
+    for wind in Wind.all {
+      <button aria-pressed={weather.wind == wind} on.click={weather.set_wind(wind)}>
+        {wind.label}
+      </button>
+    }
   </div>
 }
 

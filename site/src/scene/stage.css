@@ -1,8 +1,11 @@
+.stage { position: relative }
+
 /* On a phone the village keeps a size that a finger can use, and scrolls sideways. */
-.stage {
-  overflow: auto hidden;
-  scrollbar-width: thin;
-  background: linear-gradient(#8fc3e6, #d5e9ee 50%, #fbf0d5);
+.scroller { position: relative; overflow: hidden }
+
+@media (width < 900px) {
+  .scroller { overflow-x: auto; scrollbar-width: thin }
+  .layers { overflow: hidden }
 }
 
 .layers {

@@ -3,35 +3,49 @@ import ../rules/strings { Span }
 import ../state/hand
 import ../state/ringing
 import ../state/town
+import ../state/weather
+import ./air { Smoke, Streaks }
 import ./harp { Fate, Note, Vibration }
 import ./houses { House }
 import ./land { Land }
 import ./layout { height, width }
 import ./plan { Plan }
+import ./sky { Sky }
 import ./surface { Surface }
 
 pub view Stage() {
   <div class="stage">
-    <div class="layers">
-      <svg class="built" viewBox="0 0 {width} {height}" aria-hidden="true">
-        <Land village={town.village}/>
-        for column, plot in town.village.plots key column {
-          if plot.has_house() {
-            <g class.changing={is_changing(column)}><House column={column} plot={plot}/></g>
-          }
-        }
-      </svg>
-      <Surface>
-        if hand.aim is some(cell) { <Plan cell={cell}/> }
-        for note in town.notes key (note.row, note.left, note.right) {
-          <Note note={note} fate={fate_of(note)}/>
-        }
-        for note, ring in ringing.rings key ring.id {
-          if town.notes.has(note) { <Vibration note={note} ring={ring}/> }
-        }
-      </Surface>
+    <Sky/>
+    <div class="scroller">
+      <div class="layers">
+        <svg viewBox="0 0 {width} {height}" aria-hidden="true">
+          <Land village={town.village}/>
+          <Houses/>
+        </svg>
+        <Surface>
+          <Smoke village={town.village}/>
+          if weather.gust is some(gust) { <Streaks key={gust.id} gust={gust}/> }
+          if hand.aim is some(cell) { <Plan cell={cell}/> }
+          <Notes/>
+        </Surface>
+      </div>
     </div>
   </div>
+}
+
+view Houses() {
+  for column, plot in town.village.plots key column {
+    if plot.has_house() {
+      <g class.changing={is_changing(column)}><House column={column} plot={plot}/></g>
+    }
+  }
+}
+
+view Notes() {
+  for note in town.notes key (note.row, note.left, note.right) {
+    <Note note={note} fate={fate_of(note)}/>
+    if ringing.rings.get(note) is some(ring) { <Vibration key={ring.id} note={note} ring={ring}/> }
+  }
 }
 
 fn is_changing(column: Int) -> Bool {

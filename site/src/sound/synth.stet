@@ -9,7 +9,7 @@ import ./waveforms
 const echo_seconds = 3
 
 // Voices connect to `input`, which reaches `volume` both directly and by way of the valley's echo.
-type Mixer { context: AudioContext, input: GainNode, volume: GainNode }
+type Mixer { context: AudioContext, input: GainNode, volume: GainNode, noise: AudioBuffer }
 
 var mixer: Mixer? = none
 var plucks = Map<Length, AudioBuffer>()
@@ -26,8 +26,20 @@ pub Synth is Speaker {
     match touch {
       :plucked => voices.pluck(output, pluck_of(note.length()), strength)
       :hummed => voices.hum(output, note.length(), strength)
+      :blown => {
+        voices.pluck(output, pluck_of(note.length()), 0.4 * strength)
+        voices.hum(output, note.length(), strength)
+      }
     }
   }
+
+  fn whoosh(self, time: Duration, strength: F64) { start_whoosh(seconds_in(time), strength) }
+}
+
+fn seconds_in(time: Duration) -> F64 { F64(time.ms()) / 1000.0 }
+
+fn start_whoosh(seconds: F64, strength: F64) {
+  if @mixer is some(mix) { voices.whoosh(mix.input, mix.noise, seconds, strength) }
 }
 
 fn set_volume(level: F64) {
@@ -53,7 +65,7 @@ fn new_mixer() -> Mixer {
   input.connect(limiter)
   input.connect(echo).connect(GainNode(context, gain: 0.7)).connect(limiter)
   limiter.connect(volume).connect(context.destination)
-  Mixer { context, input, volume }
+  Mixer { context, input, volume, noise: buffer_of(waveforms.noise(7, 2 * waveforms.sample_rate)) }
 }
 
 fn echo_for(context: AudioContext) -> AudioBuffer {

@@ -28,10 +28,10 @@ pub fn toggle_sound() {
   Speaker.switch(@is_audible)
 }
 
-fn pluck(note: Span, strength: F64) {
+pub fn play(note: Span, touch: Touch, strength: F64) {
   // A strum takes a moment, in which one of its strings may be taken down.
   if not town.notes.has(note) { return }
-  ring(note, :plucked, strength, none)
+  ring(note, touch, strength, none)
   for other in in_sympathy(town.notes, note) {
     if @rings.get(other) is some(current) and current.answers is none { continue }
     share = 1.2 / F64(complexity(note.length(), other.length()))
@@ -44,7 +44,7 @@ pub action strum(notes: List<Span>) {
 
   wake_sound()
   for note in notes {
-    pluck(note, 1.0)
+    play(note, :plucked, 1.0)
     await sleep(strum_gap)
   }
 }
