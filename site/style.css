@@ -8,6 +8,8 @@
 :root {
   color-scheme: dark;
   --background: #17202a;
+  --foreground: #f8ecd4;
+  --muted-foreground: #aab4bf;
   --card: #1f2a36;
   --popover: #1f2a36;
   --border: #33414f;

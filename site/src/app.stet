@@ -1,5 +1,6 @@
 import widgets/tooltips { Tooltips }
 import ./panels/masthead { Masthead }
+import ./panels/programme { Programme }
 import ./panels/string_list { StringList }
 import ./panels/toolbar { Toolbar }
 import ./scene/stage { Stage }
@@ -14,6 +15,7 @@ view Page() {
     <Stage/>
     <Toolbar/>
     <div class="panels">
+      <Programme/>
       <StringList/>
     </div>
     <Tooltips/>

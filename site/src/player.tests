@@ -35,6 +35,7 @@ pub data Silence {}
 pub Silence is Speaker {
   fn switch(self, _is_on: Bool) {}
   fn sound(self, _note: Span, _touch: Touch, _strength: F64) {}
+  fn bow(self, _notes: [Span], _time: Duration) {}
   fn whoosh(self, _time: Duration, _strength: F64) {}
 }
 

@@ -1,8 +1,9 @@
 // The tools, and a line that says what the chosen one is about to do.
 import icons { Icon }
-import ../rules/harmony { note_name }
+import ../rules/harmony { note_name, ratio }
 import ../rules/tools { Tool }
 import ../rules/wind { Wind }
+import ../state/evening
 import ../state/hand
 import ../state/town
 import ../state/weather
@@ -38,6 +39,15 @@ pub view Toolbar() {
       </button>
     </div>
     <WindChoice/>
+    <button class="primary" on.click={evening.begin_or_end()}>
+      if evening.time.is_evening() {
+        <Icon name={icons.sunrise}/>
+        "End the evening"
+      } else {
+        <Icon name={icons.moon_star}/>
+        "Call the evening"
+      }
+    </button>
     <p class="caption" role="status">{caption()}</p>
   </div>
 }
@@ -62,7 +72,7 @@ view ToolIcon(tool: Tool) {
 }
 
 fn caption() -> Text {
-  cell = hand.aim else return hand.tool.hint
+  cell = hand.aim else return news() else hand.tool.hint
   "Plot {cell.column + 1}, height {cell.row}. {outcome()}"
 }
 
@@ -72,4 +82,18 @@ fn outcome() -> Text {
   }
 
   hand.change?.describe() else hand.tool.hint
+}
+
+fn news() -> Text? {
+  if evening.chord is some(chord) {
+    names = chord.lengths().map(note_name).join(", ")
+    return "The residents play {names} ({ratio(chord.lengths())})."
+  }
+
+  match evening.time {
+    :day(_) => none
+    _ if evening.chords.is_empty() => "There are no strings, so the residents stay home tonight."
+    :night => "The residents climb down to bed."
+    else => "The residents are climbing up with their bows."
+  }
 }

@@ -1,8 +1,9 @@
 // How the villagers choose the evening's chords.
 import ./harmony { complexity }
-import ./strings { Length, Span }
+import ./strings { Length, Span, is_real_note, notes_of }
+import ./village { Village }
 
-pub const chords_in_a_concert = 6
+const chords_in_a_concert = 6
 
 // Three notes, from the longest to the shortest.
 pub data Chord { bass: Span, middle: Span, top: Span }
@@ -46,9 +47,18 @@ spec fn beats_all_over(chord: Chord, bass: Span, notes: [Span]) -> Bool {
   }
 }
 
+pub fn concert_in(village: Village) -> List<Chord> {
+  // Nobody is ever sent to bow thin air.
+  claim every chord in result {
+    every note in chord.notes() { is_real_note(village, note) }
+  }
+
+  choose_chords(notes_of(village))
+}
+
 // The evening's chords, simplest first. The villagers find the simplest chord over each bass, and
 // keep the best of those. So the bass moves, and the music has somewhere to go.
-pub fn choose_chords(notes: [Span]) -> List<Chord> {
+fn choose_chords(notes: [Span]) -> List<Chord> {
   claim every chord in result { is_made_of(chord, notes) }
   claim result.is_empty() == notes.is_empty()
   claim every chord in result { beats_all_over(chord, chord.bass, notes) }

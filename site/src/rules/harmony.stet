@@ -43,3 +43,17 @@ pub fn in_sympathy(notes: [Span], sounded: Span) -> List<Span> {
 
   notes.filter(note => note != sounded and are_simply_related(note.length(), sounded.length()))
 }
+
+// What the evening air plays over a chord. It rises and falls through the other notes that are
+// simply related to most of the chord.
+pub fn descant(notes: [Span], chord: [Span]) -> List<Span> {
+  scale = notes
+    .filter(note => not chord.has(note) and suits(note, chord))
+    .sorted_by(note => -note.length())
+  if scale.is_empty() { return [] }
+  [0, 1, 2, 3, 2, 1].map(step => scale[step % scale.size])
+}
+
+fn suits(note: Span, chord: [Span]) -> Bool {
+  2 * chord.count(other => are_simply_related(note.length(), other.length())) > chord.size
+}

@@ -105,7 +105,16 @@ pub spec fn is_part(village: Village, string: Span, part: Span) -> Bool {
     and every between in part.left + 1..part.right { village.at(between, part.row) != :chimney }
 }
 
+pub spec fn is_real_note(village: Village, note: Span) -> Bool {
+  any string in strings_of(village) { is_part(village, string, note) }
+}
+
 // Every note that can be played in the village.
 pub fn notes_of(village: Village) -> List<Span> {
+  claim every note in result { is_real_note(village, note) }
+  claim every string in strings_of(village) {
+    every part in parts_of(village, string) { result.has(part) }
+  }
+
   strings_of(village).flat_map(string => parts_of(village, string))
 }

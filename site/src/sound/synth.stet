@@ -12,6 +12,7 @@ const echo_seconds = 3
 type Mixer { context: AudioContext, input: GainNode, volume: GainNode, noise: AudioBuffer }
 
 var mixer: Mixer? = none
+var bows = List<GainNode>()
 var plucks = Map<Length, AudioBuffer>()
 
 pub data Synth {}
@@ -33,10 +34,26 @@ pub Synth is Speaker {
     }
   }
 
+  fn bow(self, notes: [Span], time: Duration) { change_bows(notes, seconds_in(time)) }
   fn whoosh(self, time: Duration, strength: F64) { start_whoosh(seconds_in(time), strength) }
 }
 
 fn seconds_in(time: Duration) -> F64 { F64(time.ms()) / 1000.0 }
+
+fn change_bows(notes: [Span], seconds: F64) {
+  for bow in @bows {
+    bow.gain.set_target_at_time(0, bow.context.current_time, 0.2)
+  }
+
+  @bows.clear()
+  for note in notes {
+    output = output_for(note) else return
+    bow = GainNode(output.context)
+    bow.connect(output)
+    voices.bow(bow, note.length(), seconds)
+    @bows.push(bow)
+  }
+}
 
 fn start_whoosh(seconds: F64, strength: F64) {
   if @mixer is some(mix) { voices.whoosh(mix.input, mix.noise, seconds, strength) }

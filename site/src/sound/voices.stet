@@ -23,6 +23,34 @@ pub fn hum(output: AudioNode, length: Length, strength: F64) {
   tone.stop(now + 5.0)
 }
 
+// A bow drags a string and lets it slip, which makes a sawtooth. The tone brightens and the vibrato
+// widens as the player leans in.
+pub fn bow(output: AudioNode, length: Length, seconds: F64) {
+  context = output.context
+  (now, pitch, span) = (context.current_time, hertz(length), seconds + 1.0)
+  pressure = [0.0, 0.7, 0.9, 1.0, 1.0, 0.95, 0.9, 0.8, 0.7, 0.5, 0.0]
+  tone = OscillatorNode(context, frequency: pitch, type: :sawtooth)
+  vibrato = OscillatorNode(context, frequency: 5.8 - F64(length) / 20.0)
+  (depth, swell) = (GainNode(context, gain: 0), GainNode(context, gain: 0))
+  body = BiquadFilterNode(context, type: :peaking, frequency: 420, q: 1.5, gain: 5)
+  brightness = BiquadFilterNode(context, type: :lowpass, q: 0.5)
+
+  depth.gain.set_value_curve_at_time(pressure.map(p => 8.0 * p * p), now, span)
+  swell.gain.set_value_curve_at_time(pressure.map(p => 0.09 * p * gentleness(length)), now, span)
+  brightness.frequency.set_value_curve_at_time(
+    pressure.map(p => 2.0 * pitch + 1200.0 * p),
+    now,
+    span,
+  )
+  vibrato.connect(depth)
+  depth.connect(tone.detune)
+  tone.connect(body).connect(brightness).connect(swell).connect(output)
+  for oscillator in [tone, vibrato] {
+    oscillator.start(now)
+    oscillator.stop(now + span)
+  }
+}
+
 // A band of noise that rises and falls as it passes from left to right.
 pub fn whoosh(output: AudioNode, noise: AudioBuffer, seconds: F64, strength: F64) {
   context = output.context

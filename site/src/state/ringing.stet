@@ -32,6 +32,11 @@ pub fn play(note: Span, touch: Touch, strength: F64) {
   // A strum takes a moment, in which one of its strings may be taken down.
   if not town.notes.has(note) { return }
   ring(note, touch, strength, none)
+  stir_relations(note, strength)
+}
+
+// A note that's been played itself is already louder than sympathy would make it.
+pub fn stir_relations(note: Span, strength: F64) {
   for other in in_sympathy(town.notes, note) {
     if @rings.get(other) is some(current) and current.answers is none { continue }
     share = 1.2 / F64(complexity(note.length(), other.length()))
@@ -49,7 +54,7 @@ pub action strum(notes: List<Span>) {
   }
 }
 
-action ring(note: Span, touch: Touch, strength: F64, answers: Length?) {
+pub action ring(note: Span, touch: Touch, strength: F64, answers: Length?) {
   overlap if running
 
   id = @next_id

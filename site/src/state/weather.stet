@@ -1,6 +1,7 @@
 import ../rules/village { columns, rows }
 import ../rules/wind { Gust, Wind }
 import ../sound/speaker { Speaker }
+import ./evening
 import ./ringing
 import ./town
 
@@ -13,7 +14,7 @@ pub fn set_wind(chosen: Wind) {
 }
 
 task blow {
-  run while @wind != :calm
+  run while @wind != :calm and evening.time is :day(_)
   restart on @wind
 
   loop {

@@ -1,0 +1,66 @@
+import test_tabs { css, open_tab, wait }
+import ./player { Silence, caption, click_cell, heard, open_calm }
+import ./sound/speaker { Speaker }
+
+with test_tabs, Speaker = Silence {}
+
+// The lengths of each chord that has been bowed so far.
+fn chords_heard() -> List<Text> {
+  Speaker.bow.calls.map(call => call.args.notes.map(note => "{note.length()}").join(" "))
+}
+
+// The lengths are 3, 5, 6, 8, 9, 15, 16, 18 and 20. These chords score 12, 12, 16, 18, 21 and 21.
+test "the programme lists the simplest chords, and plucks one that's picked" {
+  tab = open_calm()
+  expect tab.texts(css(".chord")) == [
+    "6:3:2 A2 A3 E4", "3:2:1 A3 E4 E5", "4:3:1 G2 C3 G4", "5:2:1 C3 E4 E5", "8:4:3 B2 B3 E4",
+    "8:6:3 B3 E4 E5",
+  ]
+  tab.click(css(".chord", showing: "4:3:1"))
+  wait(1s)
+  expect heard(:plucked) == [20, 15, 5]
+}
+
+test "the residents play the programme, come home to its first chord, and go to bed" {
+  tab = open_tab("/")
+  tab.click("Call the evening")
+  expect caption(tab) == "The residents are climbing up with their bows."
+  wait(10500ms)
+  expect heard(:blown) == [15, 3, 3, 15, 3, 3]
+  wait(1s)
+  expect caption(tab) == "The residents play A3, E4, E5 (3:2:1)."
+  expect tab.texts(css(".chord[aria-current=true]")) == ["3:2:1 A3 E4 E5"]
+  wait(37s)
+  expect caption(tab) == "The residents climb down to bed."
+  expect chords_heard()
+    == ["", "18 9 6", "9 6 3", "20 15 5", "15 6 3", "16 8 6", "8 6 3", "18 9 6", ""]
+}
+
+test "the chord changes at once if its strings are taken down" {
+  tab = open_tab("/")
+  tab.click("Call the evening")
+  wait(6s)
+  tab.click("Remove")
+  click_cell(tab, 27, 10)
+  expect chords_heard() == ["", "18 9 6", "20 15 5"]
+}
+
+test "ending the evening lifts the bows, and the next one starts from the top" {
+  tab = open_tab("/")
+  tab.click("Call the evening")
+  wait(12s)
+  tab.click("End the evening")
+  expect chords_heard().last() == ""
+  tab.click("Call the evening")
+  wait(6s)
+  expect chords_heard().last() == "18 9 6"
+}
+
+test "evening comes by itself, but is silent until the player listens" {
+  tab = open_calm()
+  wait(96s)
+  expect caption(tab) == "The residents play A2, A3, E4 (6:3:2)."
+  expect chords_heard() == [] and Speaker.sound.calls.is_empty()
+  tab.click("Listen")
+  expect chords_heard() == ["18 9 6"]
+}

@@ -1,0 +1,45 @@
+// The time of day, and the concert. The chord is worked out afresh from the village as it stands,
+// so nobody goes on bowing a string that has been taken down.
+import ../rules/chords { Chord, concert_in }
+import ../rules/day { Time, length_of }
+import ../rules/harmony { descant }
+import ../rules/strings { Span }
+import ../sound/speaker { Speaker }
+import ./ringing
+import ./town
+
+const beat = 750ms
+
+pub var time = Time.day(0)
+pub live chords = concert_in(town.village)
+pub live chord: Chord? = @time.chord(@chords)
+pub live bowed: List<Span> = @chord?.notes() else []
+
+pub fn begin_or_end() {
+  ringing.wake_sound()
+  @time = if @time.is_evening() { :night } else { :dusk }
+}
+
+task pass_time {
+  restart on @time
+
+  await sleep(length_of(@time))
+  @time = @time.next(@chords.size)
+}
+
+task draw_bows {
+  run while ringing.is_audible
+  restart on @time, @bowed
+
+  Speaker.bow(@bowed, length_of(@time))
+}
+
+task accompany {
+  restart on @time, @bowed
+
+  for note in @bowed { ringing.stir_relations(note, 0.4) }
+  for note in descant(town.notes, @bowed) {
+    await sleep(beat)
+    ringing.ring(note, :blown, 0.7, none)
+  }
+}
