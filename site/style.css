@@ -1,6 +1,6 @@
 @import "stet/look";
 
-@palette { color: #f0b95a; gray: warm }
+@palette { color: #f0b95a; gray: cool }
 
 /* This runs from 0 by day to 1 at night, and everything outdoors takes its light from it. */
 @property --night { syntax: "<number>"; inherits: true; initial-value: 0 }
@@ -12,6 +12,8 @@
   --muted-foreground: #aab4bf;
   --card: #1f2a36;
   --popover: #1f2a36;
+  --secondary: #273443;
+  --accent: #2f3e4f;
   --border: #33414f;
   --cream: #f8ecd4;
   --gold: #ffd27a;
@@ -22,11 +24,15 @@
 
 main {
   position: relative;
-  --sky-ink: color-mix(in oklab, #2c3547, #ffeccb calc(var(--night) * 100%));
+  transition: --night 3.5s;
+  --sky-ink: color-mix(in oklab, #2c3547, #ffeccb clamp(0%, var(--night) * 300% - 60%, 100%));
 }
 
+main.twilight { --night: .75 }
+main.starry { --night: 1 }
+
 .painted * {
-  --lit-paint: color-mix(in oklab, var(--paint), #1d1a45 calc(var(--night) * 66%));
+  --lit-paint: color-mix(in oklab, var(--paint), #1d1a45 calc(var(--night) * var(--dimming, 64%)));
 }
 
 :where(.painted *) { fill: var(--lit-paint) }

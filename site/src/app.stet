@@ -6,11 +6,16 @@ import ./panels/toolbar { Toolbar }
 import ./scene/stage { Stage }
 import ./sound/speaker { Speaker }
 import ./sound/synth { Synth }
+import ./state/evening
 
 with Speaker = Synth {}
 
 view Page() {
-  <main class="dark">
+  <main
+    class="dark"
+    class.twilight={evening.time is :dusk | :night}
+    class.starry={evening.time is :concert(_)}
+  >
     <Masthead/>
     <Stage/>
     <Toolbar/>

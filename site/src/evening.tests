@@ -64,3 +64,22 @@ test "evening comes by itself, but is silent until the player listens" {
   tab.click("Listen")
   expect chords_heard() == ["18 9 6"]
 }
+
+test "the players stand at the notes that are heard, and those are the ones that move" {
+  tab = open_tab("/")
+  tab.click("Call the evening")
+  wait(6s)
+  expect tab.count(css(".player")) == 9
+  expect tab.count(css(".bowing")) == 3 and tab.count(css(".bowed")) == 3
+  expect tab.texts(css(".ringing:not(.sympathy)")) == ["6 E4", "18 A2", "9 A3"]
+
+  // These are the left ends and the middles of the 18, the 9 and the 6.
+  for (left, middle, y) in [(400, 760, 231), (560, 740, 375), (160, 280, 231)] {
+    expect tab.count(css(".bowing[transform='translate({left + 15} {y + 14})']")) == 1
+    expect tab.count(css(".bowed[transform='translate({middle} {y})']")) == 1
+  }
+
+  tab.click("End the evening")
+  wait(5s)
+  expect tab.count(css(".player, .bowed")) == 0
+}

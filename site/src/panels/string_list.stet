@@ -2,6 +2,7 @@
 import ../rules/harmony { hertz, note_name }
 import ../rules/strings { Span, parts_of, strings_of }
 import ../scene/harp { hue }
+import ../state/evening
 import ../state/ringing
 import ../state/town
 
@@ -35,11 +36,12 @@ pub view StringList() {
 view Key(note: Span) {
   live length = note.length()
   live ring = ringing.rings.get(note)
+  live is_bowed = evening.bowed.has(note)
 
   <button
     class="plain"
-    class.ringing={@ring is not none}
-    class.sympathy={@ring?.answers is not none}
+    class.ringing={@is_bowed or @ring is not none}
+    class.sympathy={not @is_bowed and @ring?.answers is not none}
     style.flex-grow="{@length}"
     style.color="oklch(0.8 0.12 {hue(@length)})"
     aria-label="Pluck {note_name(@length)}, length {@length}"

@@ -24,6 +24,7 @@ text {
   animation: swing 90ms ease-in-out infinite alternate;
 }
 
+.bowed, .bowed .fading { animation: none }
 .sympathy .blur { opacity: .3 }
 .sympathy .swinging { stroke-width: 1 }
 

@@ -1,7 +1,6 @@
 // The strings, drawn one note at a time.
 import ../rules/harmony { note_name, ratio }
 import ../rules/strings { Length, Span }
-import ../state/ringing { Ring }
 import ./layout { middle_x, plot_x, string_y }
 
 // What would become of a note if the tool were used.
@@ -17,14 +16,15 @@ pub view Note(note: Span, fate: Fate) {
 }
 
 // The blur of a note that's sounding. One that rings in sympathy shows the ratio that made it ring.
-pub view Vibration(note: Span, ring: Ring) {
+pub view Vibration(note: Span, strength: F64, answers: Length? = none, is_bowed: Bool = false) {
   live half = plot_x(note.right) - middle_x(note)
-  live swing = (4.0 + ring.strength * (9.0 + F64(note.length()) * 0.6)).round()
+  live swing = (4.0 + strength * (9.0 + F64(note.length()) * 0.6)).round()
   live arc = "M{-@half} 0Q0 {@swing} {@half} 0"
 
   <g
     class="vibration"
-    class.sympathy={ring.answers is not none}
+    class.sympathy={answers is not none}
+    class.bowed={is_bowed}
     style.color="oklch(var(--glow) 0.16 {hue(note.length())})"
     transform="translate({middle_x(note)} {string_y(note.row)})"
   >
@@ -32,7 +32,7 @@ pub view Vibration(note: Span, ring: Ring) {
       <path class="blur" d="{@arc}Q0 {-@swing} {-@half} 0"/>
       <path class="swinging" d={@arc}/>
     </g>
-    if ring.answers is some(other) {
+    if answers is some(other) {
       <text class="ratio" y="16">{ratio([note.length(), other])}</text>
     }
   </g>

@@ -5,13 +5,14 @@
 .plaster-4 { --plaster: #e6a36c; --tiles: #7e4538; --slate: #3f7d80 }
 .plaster-5 { --plaster: #ead9b7; --tiles: #b9523c; --slate: #565f86 }
 
+.house { --dimming: 50% }
 .wall { --paint: var(--plaster) }
 .tiles { --paint: var(--tiles) }
 .tower .tiles { --paint: var(--slate) }
 .footing { --paint: #a59c86 }
 .door { --paint: #6b4433 }
-.peg { --paint: #d9a032 }
-.chimney { --paint: #b5573f }
+.peg { fill: #d9a032 }
+.chimney { --paint: #b5573f; --dimming: 30% }
 .chimney-cap { --paint: #5d3a34 }
 .shade { fill: #3a1f3d; opacity: .16 }
 .ledges { fill: none; stroke: #3a1f3d; stroke-width: 1.4; opacity: .17 }

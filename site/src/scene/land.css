@@ -1,6 +1,6 @@
-.far { --paint: #bccfdc }
-.middle { --paint: #aac6c8 }
-.near { --paint: #9dbfae }
+.far { --paint: #bccfdc; --dimming: 80% }
+.middle { --paint: #aac6c8; --dimming: 84% }
+.near { --paint: #9dbfae; --dimming: 88% }
 .cypress { --paint: #4f8466 }
 .olive { --paint: #77a672 }
 .trunk { --paint: #76644f }

@@ -1,5 +1,6 @@
 // The picture is a stack of layers, so that a moving string doesn't repaint the whole hill.
 import ../rules/strings { Span }
+import ../state/evening
 import ../state/hand
 import ../state/ringing
 import ../state/town
@@ -10,12 +11,13 @@ import ./houses { House }
 import ./land { Land }
 import ./layout { height, width }
 import ./plan { Plan }
+import ./residents { Neighbors, Players }
 import ./sky { Sky }
 import ./surface { Surface }
 
 pub view Stage() {
   <div class="stage">
-    <Sky/>
+    <Sky time={evening.time}/>
     <div class="scroller">
       <div class="layers">
         <svg viewBox="0 0 {width} {height}" aria-hidden="true">
@@ -26,6 +28,8 @@ pub view Stage() {
           <Smoke village={town.village}/>
           if weather.gust is some(gust) { <Streaks key={gust.id} gust={gust}/> }
           if hand.aim is some(cell) { <Plan cell={cell}/> }
+          <Neighbors/>
+          if evening.time is not :day(_) { <Players/> }
           <Notes/>
         </Surface>
       </div>
@@ -43,8 +47,12 @@ view Houses() {
 
 view Notes() {
   for note in town.notes key (note.row, note.left, note.right) {
+    if evening.bowed.has(note) {
+      <Vibration note={note} strength={0.7} is_bowed={true}/>
+    } else if ringing.rings.get(note) is some(ring) {
+      <Vibration key={ring.id} note={note} strength={ring.strength} answers={ring.answers}/>
+    }
     <Note note={note} fate={fate_of(note)}/>
-    if ringing.rings.get(note) is some(ring) { <Vibration key={ring.id} note={note} ring={ring}/> }
   }
 }
 

@@ -2,7 +2,7 @@
 // so nobody goes on bowing a string that has been taken down.
 import ../rules/chords { Chord, concert_in }
 import ../rules/day { Time, length_of }
-import ../rules/harmony { descant }
+import ../rules/harmony { complexity, descant }
 import ../rules/strings { Span }
 import ../sound/speaker { Speaker }
 import ./ringing
@@ -40,6 +40,7 @@ task accompany {
   for note in @bowed { ringing.stir_relations(note, 0.4) }
   for note in descant(town.notes, @bowed) {
     await sleep(beat)
-    ringing.ring(note, :blown, 0.7, none)
+    closest = @bowed.min_by(other => complexity(note.length(), other.length()))
+    ringing.ring(note, :blown, 0.7, closest?.length())
   }
 }
