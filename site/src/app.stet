@@ -1,3 +1,4 @@
+import widgets/toasts { ToastList }
 import widgets/tooltips { Tooltips }
 import ./panels/masthead { Masthead }
 import ./panels/programme { Programme }
@@ -24,5 +25,6 @@ view Page() {
       <StringList/>
     </div>
     <Tooltips/>
+    <ToastList/>
   </main>
 }

@@ -13,8 +13,9 @@ hgroup { flex: 1 }
 h1, p { margin: 0; color: var(--sky-ink) }
 h1 { font-size: clamp(1.15rem, 2.6vw, 1.9rem); font-weight: 600; line-height: 36px }
 p { font: italic 1rem var(--font-heading) }
-button { pointer-events: auto; border-radius: 99px }
-button:not(.primary) { background: var(--card) }
+header > :global(:not(hgroup)) { pointer-events: auto }
+header > :global(button) { border-radius: 99px }
+header > :global(button:not(.primary)) { background: var(--card) }
 
 @media (width < 1000px), (height < 680px) {
   p { display: none }

@@ -1,6 +1,7 @@
 // The title and the buttons that lie over the sky.
 import icons { Icon }
 import ../state/ringing
+import ./village_menu { VillageMenu }
 
 pub view Masthead() {
   <header>
@@ -17,5 +18,6 @@ pub view Masthead() {
         "Listen"
       }
     </button>
+    <VillageMenu/>
   </header>
 }

@@ -1,0 +1,71 @@
+import test_tabs { BrowserTab, css, open_blank_tab, open_tab, wait }
+import ./player { Silence, caption, lengths, opening_lengths }
+import ./sound/speaker { Speaker }
+
+with test_tabs, Speaker = Silence {}
+
+const knoll_lengths = "10 18 8 4 15 6 7 4 5"
+
+// Two cottages that stand three plots apart.
+const link = "/#slope-10000010" + "00".repeat(27)
+
+fn choose(tab: BrowserTab, item: Str) {
+  tab.click("Villages")
+  tab.click(item)
+}
+
+test "a bare hill says what to do, has a quiet evening, and can be undone" {
+  tab = open_tab("/")
+  choose(tab, "Start on a bare slope")
+  expect tab.is_visible("0 strings, 0 notes") and tab.is_visible("There’s nothing to play yet.")
+  wait(10s)
+  tab.click("Call the evening")
+  expect caption(tab) == "There are no strings, so the residents stay home tonight."
+  wait(10s)
+  expect tab.is_visible("Call the evening") and tab.count(css(".house")) == 0
+  tab.click("Undo")
+  expect lengths(tab) == opening_lengths
+}
+
+test "the village outlasts a reload, and a second tab follows it" {
+  (tab, other) = (open_tab("/"), open_tab("/"))
+  choose(other, "Start from Long Stair")
+  expect lengths(other) == "18 9 16 12 5 3 4"
+  choose(tab, "Start from Bellwether Knoll")
+  tab.reload()
+  expect lengths(tab) == knoll_lengths
+  expect lengths(other) == knoll_lengths and other.is_disabled("Undo")
+}
+
+test "a copied link opens the same village for a friend" {
+  tab = open_tab("/")
+  choose(tab, "Start from Bellwether Knoll")
+  choose(tab, "Copy a link to this village")
+  copied = tab.copied() else panic("nothing was copied")
+  expect copied.starts_with("http")
+  friend = open_tab("/#{copied.cut('#').1 else ""}", browser: "friend")
+  expect lengths(friend) == knoll_lengths
+}
+
+test "opening a link doesn't cost the player their own village" {
+  tab = open_tab("/")
+  choose(tab, "Start from Bellwether Knoll")
+  tab.visit(link)
+  expect lengths(tab) == "3"
+  if each(true, false) { tab.click("Undo") } else { tab.reload() }
+  expect lengths(tab) == knoll_lengths
+}
+
+test "a broken link and a broken save leave the opening village" {
+  tab = open_blank_tab()
+  tab.store(:local, "village", each("\{", `"knoll-ff"`))
+  tab.visit("/#slope-1000")
+  expect tab.is_visible("That link doesn’t hold a village.") and lengths(tab) == opening_lengths
+}
+
+test "building goes on when storage is full" {
+  tab = open_tab("/")
+  tab.set_storage_full(true)
+  choose(tab, "Start from Bellwether Knoll")
+  expect lengths(tab) == knoll_lengths
+}

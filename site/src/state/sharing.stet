@@ -1,0 +1,35 @@
+// A link holds a whole village after its #, so sharing one needs no server.
+import browser
+import router
+import widgets/toasts
+import ../rules/postcard
+import ./town
+
+pub action copy_link() {
+  skip if running
+
+  address = window.location.href
+  if await Clipboard.write("{address.cut('#').0}#{postcard.write(town.village)}") {
+    toasts.show("Copied a link to this village.", kind: :success)
+  } else {
+    toasts.show("This browser wouldn’t copy the link.", kind: :error)
+  }
+}
+
+task open_link {
+  restart on router.fragment()
+
+  if router.fragment().is_empty() { return }
+  if postcard.parse(router.fragment()) is some(village) {
+    town.visit(village)
+    toasts.show(
+      "This is a shared village. Building here replaces yours, and Undo goes back.",
+      duration: 10s,
+    )
+  } else {
+    toasts.show("That link doesn’t hold a village.", kind: :error)
+  }
+
+  // Otherwise a reload would hide whatever has been built since.
+  router.replace("#")
+}
