@@ -7,6 +7,7 @@ import ./panels/toolbar { Toolbar }
 import ./scene/stage { Stage }
 import ./sound/speaker { Speaker }
 import ./sound/synth { Synth }
+import ./state/commands { press_key }
 import ./state/evening
 
 with Speaker = Synth {}
@@ -16,6 +17,7 @@ view Page() {
     class="dark"
     class.twilight={evening.time is :dusk | :night}
     class.starry={evening.time is :concert(_)}
+    on.keydown={press_key(event)}
   >
     <Masthead/>
     <Stage/>

@@ -1,4 +1,5 @@
 import test_tabs { css, open_tab }
+import ./player { caption, lengths, opening_lengths }
 
 with test_tabs
 
@@ -7,4 +8,42 @@ test "the page opens on a village that's already strung" {
   expect tab.count(css(".house")) == 18 and tab.count(css(".chimney")) == 2
   expect tab.texts(css(".note text")).join(", ")
     == "8 · B3, 20 · G2, 6 · E4, 18 · A2, 3 · E5, 16 · B2, 15 · C3, 3 · E5, 9 · A3, 5 · G4"
+}
+
+test "the shortcuts do what the help says" {
+  tab = open_tab("/")
+  tab.click("Help")
+  expect tab.is_visible("Build chimneys")
+  tab.click("Back to the village")
+  expect not tab.is_visible("Build chimneys")
+
+  tab.press("2")
+  tab.press_in(css("#village"), "up")
+  tab.press("enter")
+  expect lengths(tab) == "8 20 6 18 3 16 6 9 3 2 7 5"
+  tab.press("ctrl+z")
+  expect lengths(tab) == opening_lengths
+  tab.press("escape")
+  tab.press("e")
+  expect caption(tab) == "The residents are climbing up with their bows." and tab.is_visible("Mute")
+  tab.press("m")
+  expect tab.is_visible("Listen")
+}
+
+test "on a phone, a swipe scrolls the village and a tap builds" {
+  tab = open_tab("/")
+  tab.resize(390, 800)
+  expect not tab.overflows_horizontally(css("html"))
+  tab.finger_down(css("#village"), 500.0, 300.0)
+  tab.finger_move(css("#village"), 300.0, 300.0)
+  tab.finger_up()
+  expect tab.bounding_box(css("#village")).x < -50.0 and tab.is_disabled("Undo")
+  tab.finger_down(css("#village"), 480.0, 454.0)
+  tab.finger_up()
+  expect lengths(tab) == "8 20 6 18 3 16 15 3 9 2 5"
+}
+
+test "the page survives random use, with its real synthesizer" {
+  set_time_limit(120s)
+  open_tab("/").run_random_steps(40)
 }

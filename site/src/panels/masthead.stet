@@ -1,9 +1,12 @@
 // The title and the buttons that lie over the sky.
 import icons { Icon }
 import ../state/ringing
+import ./help { Help }
 import ./village_menu { VillageMenu }
 
 pub view Masthead() {
+  var shows_help = false
+
   <header>
     <hgroup>
       <h1>"The Village Wind Harp"</h1>
@@ -19,5 +22,9 @@ pub view Masthead() {
       }
     </button>
     <VillageMenu/>
+    <button class="icon" aria-label="Help" data-tip="Help" on.click={@shows_help = true}>
+      <Icon name={icons.circle_question_mark}/>
+    </button>
   </header>
+  if @shows_help { <Help on.close={@shows_help = false}/> }
 }

@@ -1,3 +1,5 @@
+import ./harmony { note_name }
+
 fn notes_with(lengths: [Length]) -> List<Span> {
   List.filled_by(lengths.size, i => Span { row: i % 15, left: 0, right: lengths[i] })
 }
@@ -16,6 +18,11 @@ test "a village with too few lengths plays nothing, a solo or a duet" {
 // 7:6:4, which scores 13 + 11 + 5.
 test "each bass gets its simplest chord, and the simplest of those comes first" {
   expect chosen([7, 4, 12, 6, 8]) == [[12, 8, 4], [8, 6, 4], [7, 6, 4]]
+}
+
+test "the chords that the help suggests are E minor and C major" {
+  minor_and_major = chosen([4, 5, 6]) + chosen([10, 12, 15])
+  expect minor_and_major.map(chord => chord.map(note_name).join(" ")) == ["E4 G4 B4", "C3 E3 G3"]
 }
 
 test "a full concert leaves out the roughest basses" {

@@ -1,0 +1,30 @@
+import widgets/dialog { Dialog }
+import widgets/shortcuts
+import ../state/commands { commands }
+
+pub view Help(on.close) {
+  <Dialog class="help" aria-label="How the village plays" on.close={on.close()}>
+    <h2 tabindex="-1" autofocus>"How the village plays"</h2>
+    <Lesson title="Strings">
+      "Two roofs in the same row get a string if no house or hillside stands between them. "
+      "Twice the length sounds an octave lower."
+    </Lesson>
+    <Lesson title="Chimneys">
+      "A chimney divides every string that it touches. Cut a 12 into 8 and 4, and you have an octave."
+    </Lesson>
+    <Lesson title="Sympathy">
+      "A note wakes the others whose lengths are in a simple ratio to it, with no number above 6."
+    </Lesson>
+    <Lesson title="Evening">
+      "The residents find the simplest three-note chord over each bass, and bow up to six of them. "
+      "On a bare hill, lengths of 6, 5 and 4 make a minor chord, and 15, 12 and 10 a major one."
+    </Lesson>
+    <Lesson title="Keys">"Tab to the village, aim with the arrows, and press Enter."</Lesson>
+    <shortcuts.Sheet commands={commands}/>
+    <button class="primary" on.click={on.close()}>"Back to the village"</button>
+  </Dialog>
+}
+
+view Lesson(title: Str, children: view()) {
+  <p><strong>"{title}. "</strong> children()</p>
+}
