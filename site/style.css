@@ -14,6 +14,8 @@
   --popover: #1f2a36;
   --secondary: #273443;
   --accent: #2f3e4f;
+  --sidebar: #1f2a36;
+  --primary-text: #ffd27a;
   --border: #33414f;
   --cream: #f8ecd4;
   --gold: #ffd27a;
@@ -24,7 +26,8 @@
 
 main {
   position: relative;
-  transition: --night 3.5s;
+  /* Each change repaints the whole hill, so the light fades in steps and not on every frame. */
+  transition: --night 3.5s steps(20);
   --sky-ink: color-mix(in oklab, #2c3547, #ffeccb clamp(0%, var(--night) * 300% - 60%, 100%));
 }
 

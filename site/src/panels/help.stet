@@ -16,7 +16,7 @@ pub view Help(on.close) {
       "A note wakes the others whose lengths are in a simple ratio to it, with no number above 6."
     </Lesson>
     <Lesson title="Evening">
-      "The residents find the simplest three-note chord over each bass, and bow up to six of them. "
+      "The wind drops. The residents find the simplest three-note chord over each bass, and bow up to six of them. "
       "On a bare hill, lengths of 6, 5 and 4 make a minor chord, and 15, 12 and 10 a major one."
     </Lesson>
     <Lesson title="Keys">"Tab to the village, aim with the arrows, and press Enter."</Lesson>

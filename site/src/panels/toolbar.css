@@ -19,5 +19,6 @@
 @media (width < 700px) {
   .tools { flex-basis: 100% }
   .tools button { flex: 1; flex-direction: column; gap: 2px; height: auto; padding: 7px 0 5px }
-  .caption { min-height: 2lh }
+  .toolbar > button { flex-basis: 100% }
+  .caption { order: -1; min-height: 2lh }
 }

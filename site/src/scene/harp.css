@@ -12,8 +12,8 @@ text {
 .doomed text { opacity: 0 }
 
 .vibration { --glow: calc(.66 + var(--night) * .18); animation: vanish 3s ease-in forwards }
-.fading { animation: settle 3s ease-out forwards }
-.blur { fill: currentColor; opacity: .45 }
+.fading { animation: settle 3s ease-in forwards }
+.blur { fill: currentColor; opacity: .6 }
 .ratio { font-size: 10px; font-style: italic }
 
 .swinging {
@@ -25,8 +25,13 @@ text {
 }
 
 .bowed, .bowed .fading { animation: none }
-.sympathy .blur { opacity: .3 }
+.sympathy .blur { opacity: .4 }
 .sympathy .swinging { stroke-width: 1 }
+
+@media (width < 1000px) {
+  .name { font-size: 15px }
+  .ratio { font-size: 13px }
+}
 
 @keyframes swing { to { scale: 1 -1 } }
 @keyframes settle { to { scale: 1 .15 } }

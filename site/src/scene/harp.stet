@@ -18,7 +18,7 @@ pub view Note(note: Span, fate: Fate) {
 // The blur of a note that's sounding. One that rings in sympathy shows the ratio that made it ring.
 pub view Vibration(note: Span, strength: F64, answers: Length? = none, is_bowed: Bool = false) {
   live half = plot_x(note.right) - middle_x(note)
-  live swing = (4.0 + strength * (9.0 + F64(note.length()) * 0.6)).round()
+  live swing = (7.0 + strength * (12.0 + F64(note.length()) * 0.6)).round()
   live arc = "M{-@half} 0Q0 {@swing} {@half} 0"
 
   <g
@@ -33,7 +33,7 @@ pub view Vibration(note: Span, strength: F64, answers: Length? = none, is_bowed:
       <path class="swinging" d={@arc}/>
     </g>
     if answers is some(other) {
-      <text class="ratio" y="16">{ratio([note.length(), other])}</text>
+      <text class="ratio" y="14">{ratio([note.length(), other])}</text>
     }
   </g>
 }

@@ -48,7 +48,7 @@ view Houses() {
 view Notes() {
   for note in town.notes key (note.row, note.left, note.right) {
     if evening.bowed.has(note) {
-      <Vibration note={note} strength={0.7} is_bowed={true}/>
+      <Vibration note={note} strength={0.5} is_bowed={true}/>
     } else if ringing.rings.get(note) is some(ring) {
       <Vibration key={ring.id} note={note} strength={ring.strength} answers={ring.answers}/>
     }
