@@ -1,4 +1,4 @@
-import test_tabs { css, wait }
+import test_tabs { css, open_tab, wait }
 import ./player { Silence, aim, caption, click_cell, heard, open_calm }
 import ./sound/speaker { Speaker }
 
@@ -7,7 +7,7 @@ with test_tabs, Speaker = Silence {}
 test "a new string is plucked, and its simple relations answer" {
   tab = open_calm()
   click_cell(tab, 11, 4)
-  expect heard(:plucked) == [2] and heard(:hummed) == [8, 6, 3, 3, 5]
+  expect heard(:plucked) == [2] and heard(:hummed) == [8, 6, 3, 5]
   expect tab.texts(css(".ratio")) == ["4:1", "3:1", "3:2", "3:2", "5:2"]
   tab.click("Undo")
   expect tab.count(css(".vibration:not(.sympathy)")) == 0
@@ -93,4 +93,12 @@ test "a breeze sounds only a band of the village's rows" {
     .map(call => Int(call.args.note.row))
     .sorted()
   expect rows.size >= 2 and rows[rows.size - 1] - rows[0] <= 4
+}
+
+test "a gale through thirty twin strings doesn't flood the speaker" {
+  tab = open_tab("/#knoll-d0d0d0d0c0c0c0b0b0a0a0909080808080809090a0a0b0b0c0c0c0d0d0d0d0")
+  tab.click("Listen")
+  tab.click("Gale")
+  wait(3300ms)
+  expect heard(:blown).size == 30 and 1 <= heard(:hummed).size <= 3
 }

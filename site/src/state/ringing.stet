@@ -5,10 +5,11 @@ import ../sound/speaker { Speaker, Touch }
 import ./town
 
 const ring_time = 3s
+const swell_time = 1s
 const strum_gap = 110ms
 
 // If the note rings in sympathy, `answers` is the length that set it going.
-pub data Ring { id: Int, strength: F64, answers: Length? }
+pub data Ring { id: Int, strength: F64, answers: Length?, is_swelling: Bool = true }
 
 // A browser allows no sound until the player has done something, so at first it's waiting.
 type Sound = waiting | playing | muted
@@ -35,10 +36,14 @@ pub fn play(note: Span, touch: Touch, strength: F64) {
   stir_relations(note, strength)
 }
 
-// A note that's been played itself is already louder than sympathy would make it.
+// A note that's been played itself is already louder than sympathy would make it. One that's still
+// swelling is left alone too, or a crowded village would start thousands of voices in one gust.
 pub fn stir_relations(note: Span, strength: F64) {
   for other in in_sympathy(town.notes, note) {
-    if @rings.get(other) is some(current) and current.answers is none { continue }
+    if @rings.get(other) is some(current) and (current.is_swelling or current.answers is none) {
+      continue
+    }
+
     share = 1.2 / F64(complexity(note.length(), other.length()))
     ring(other, :hummed, strength * share, note.length())
   }
@@ -59,8 +64,19 @@ pub action ring(note: Span, touch: Touch, strength: F64, answers: Length?) {
 
   id = @next_id
   @next_id += 1
+  is_doubled = touch == :hummed and is_humming(note.length())
+  if @is_audible and not is_doubled { Speaker.sound(note, touch, strength) }
   @rings[note] = Ring { id, strength, answers }
-  if @is_audible { Speaker.sound(note, touch, strength) }
-  await sleep(ring_time)
+
+  await sleep(swell_time)
+  if edit @rings.get(note) is some(current) and current.id == id { current.is_swelling = false }
+  await sleep(ring_time - swell_time)
   @rings.retain((_, other) => other.id != id)
+}
+
+// Notes of one length sound alike, so one voice does for all those that answer together.
+fn is_humming(length: Length) -> Bool {
+  @rings.any(
+    (note, other) => note.length() == length and other.is_swelling and other.answers is not none
+  )
 }
