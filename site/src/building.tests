@@ -80,6 +80,16 @@ test "Escape, a drag out of the picture, a right click and a broken touch build 
   expect tab.is_disabled("Undo") and tab.count(css(".plan")) == 0
 }
 
+test "switching to Strum in the middle of a drag builds nothing, and drops the aim" {
+  tab = open_tab("/")
+  aim(tab, 16, 8)
+  tab.pointer_down()
+  tab.press("4")
+  aim(tab, 17, 8)
+  tab.pointer_up()
+  expect tab.is_disabled("Undo") and tab.count(css(".plan")) == 0
+}
+
 test "the keyboard can build, and its aim stops at the edge" {
   tab = open_tab("/")
   tab.focus(css("#village"))

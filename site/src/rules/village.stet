@@ -51,6 +51,7 @@ pub fn Village.put_roof(edit self, cell: Cell) {
   claim changes_only(old self, self, cell.column)
 
   plot = @plots[cell.column]
+  if plot.has_house() and cell.row < plot.ground { return }
   roof = Row.of(max(cell.row, plot.ground + 1)) else return
   chimney = if plot.chimney > 0 { max(plot.top_row() - roof, 0) } else { 0 }
   @plots[cell.column] = Plot { ground: plot.ground, storeys: roof - plot.ground, chimney }

@@ -13,10 +13,13 @@ test "a house stands on the ground, and its chimney stands on its roof" {
   expect stack(village) == "earth wall wall roof chimney chimney air"
 }
 
-test "a roof that's asked for underground makes a cottage" {
+test "a roof that's asked for underground makes a cottage, but never flattens a house" {
   var village = Village(:saddle)
   village.put_roof(cell(0))
   expect stack(village) == "earth wall roof air air air air"
+  village.put_roof(cell(4))
+  village.put_roof(cell(0))
+  expect stack(village) == "earth wall wall wall roof air air"
 }
 
 test "a chimney brings a cottage, and keeps its top until the roof overtakes it" {

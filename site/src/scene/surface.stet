@@ -44,9 +44,8 @@ fn press(event: PointerEvent) {
 
 fn move(event: PointerEvent) {
   point = point_of(event)
-  if hand.tool != :strum {
-    hand.aim_at(point.cell())
-  } else if @last_point is some(from) {
+  hand.aim_at(if hand.tool == :strum { none } else { point.cell() })
+  if hand.tool == :strum and @last_point is some(from) {
     notes = crossed(town.notes, from, point)
     if not notes.is_empty() { ringing.strum(notes) }
   }
