@@ -7,6 +7,15 @@
 
 :root {
   color-scheme: dark;
+  --cream: #f8ecd4;
+  --gold: #ffd27a;
+  --gutter: clamp(12px, 2vw, 24px);
+  --radius: 10px;
+  --font-heading: "Iowan Old Style", "Palatino Linotype", Palatino, Georgia, serif;
+}
+
+/* The page is always dark, in the blue of its own night. */
+body {
   --background: #17202a;
   --foreground: #f8ecd4;
   --muted-foreground: #aab4bf;
@@ -14,14 +23,10 @@
   --popover: #1f2a36;
   --secondary: #273443;
   --accent: #2f3e4f;
-  --sidebar: #1f2a36;
-  --primary-text: #ffd27a;
   --border: #33414f;
-  --cream: #f8ecd4;
-  --gold: #ffd27a;
-  --gutter: clamp(12px, 2vw, 24px);
-  --radius: 10px;
-  --font-heading: "Iowan Old Style", "Palatino Linotype", Palatino, Georgia, serif;
+  min-height: 100svh;
+  background: var(--background);
+  color: var(--foreground);
 }
 
 main {

@@ -25,3 +25,4 @@
 }
 
 .changing { opacity: .35 }
+.stage.crowded :global(.sympathy), .stage.crowded :global(.sympathy *) { animation: none }

@@ -15,8 +15,11 @@ import ./residents { Neighbors, Players }
 import ./sky { Sky }
 import ./surface { Surface }
 
+// With more notes than this, animating every one that answers would make the page stutter.
+const crowd = 40
+
 pub view Stage() {
-  <div class="stage">
+  <div class="stage" class.crowded={town.notes.size > crowd}>
     <Sky time={evening.time}/>
     <div class="scroller">
       <div class="layers">
