@@ -63,6 +63,14 @@ fn set_volume(level: F64) {
   if @mixer is none and window.supports("AudioContext") { @mixer = new_mixer() }
   mix = @mixer else return
   mix.volume.gain.set_target_at_time(level, mix.context.current_time, 0.03)
+  resume(mix.context)
+}
+
+// A phone may suspend the sound, as for a call. If it won't resume now, Listen tries again.
+action resume(context: AudioContext) {
+  overlap if running
+
+  await context.resume() catch _ { return }
 }
 
 // A note is heard from its own side of the village.
