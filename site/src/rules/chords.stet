@@ -53,6 +53,9 @@ pub fn concert_in(village: Village) -> List<Chord> {
     every note in chord.notes() { is_real_note(village, note) }
   }
 
+  // So all that's claimed of `choose_chords` holds of the whole village.
+  claim result == choose_chords(notes_of(village))
+
   choose_chords(notes_of(village))
 }
 
