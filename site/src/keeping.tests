@@ -69,3 +69,12 @@ test "building goes on when storage is full" {
   choose(tab, "Start from Bellwether Knoll")
   expect lengths(tab) == knoll_lengths
 }
+
+test "Undo and Redo are saved too" {
+  tab = open_tab("/")
+  choose(tab, "Start from Bellwether Knoll")
+  tab.click("Undo")
+  expect lengths(open_tab("/")) == opening_lengths
+  tab.click("Redo")
+  expect lengths(open_tab("/")) == knoll_lengths
+}

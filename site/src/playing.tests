@@ -102,3 +102,19 @@ test "a gale through thirty twin strings doesn't flood the speaker" {
   wait(3300ms)
   expect heard(:blown).size == 30 and 1 <= heard(:hummed).size <= 3
 }
+
+test "the list's bars are all drawn to one scale" {
+  bars = open_calm().bounding_boxes(css(".string button"))
+  for i, length in [8.0, 20.0, 6.0, 18.0, 3.0, 16.0, 15.0, 3.0, 9.0, 5.0] {
+    expect bars[i].width.is_near(length * bars[0].width / 8.0, 1.0)
+  }
+}
+
+test "a strum skips the strings that go before it reaches them" {
+  tab = open_calm()
+  tab.click("Chimney")
+  click_cell(tab, 18, 5)
+  tab.press("ctrl+z")
+  wait(1s)
+  expect heard(:plucked) == [3]
+}

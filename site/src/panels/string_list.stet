@@ -24,7 +24,7 @@ pub view StringList() {
       for string in @strings key string.left {
         <li class="string">
           <span class="whole">"{string.length()} ="</span>
-          <div class="parts" style.width="{100 * string.length() / @longest}%">
+          <div class="parts" style.width="{100.0 * F64(string.length()) / F64(@longest)}%">
             for note in parts_of(town.village, string) key note.left { <Key note={note}/> }
           </div>
         </li>
