@@ -1,9 +1,9 @@
-.plaster-0 { --plaster: #f8ecd4; --tiles: #c65d3b; --slate: #3f7d80 }
+.plaster-0 { --plaster: #f8ecd4; --tiles: #c65d3b; --slate: #4a9391 }
 .plaster-1 { --plaster: #f1c879; --tiles: #a94a36; --slate: #a94a36 }
-.plaster-2 { --plaster: #efb5a0; --tiles: #8f4a40; --slate: #565f86 }
+.plaster-2 { --plaster: #efb5a0; --tiles: #8f4a40; --slate: #7583bd }
 .plaster-3 { --plaster: #fbf4e6; --tiles: #d3733f; --slate: #c65d3b }
-.plaster-4 { --plaster: #e6a36c; --tiles: #7e4538; --slate: #3f7d80 }
-.plaster-5 { --plaster: #ead9b7; --tiles: #b9523c; --slate: #565f86 }
+.plaster-4 { --plaster: #e6a36c; --tiles: #7e4538; --slate: #4a9391 }
+.plaster-5 { --plaster: #ead9b7; --tiles: #b9523c; --slate: #7583bd }
 
 .house { --dimming: 50% }
 .wall { --paint: var(--plaster) }

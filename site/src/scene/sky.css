@@ -14,7 +14,7 @@
 
 .moon {
   position: absolute;
-  top: 9%;
+  top: max(9%, 58px);
   left: 58%;
   width: 44px;
   height: 44px;
