@@ -1,5 +1,5 @@
 import test_tabs { css, open_tab, wait }
-import ./player { Silence, caption, click_cell, heard, open_calm }
+import ./player { Silence, caption, click_cell, heard, lengths, open_calm }
 import ./sound/speaker { Speaker }
 
 with test_tabs, Speaker = Silence {}
@@ -43,6 +43,30 @@ test "the chord changes at once if its strings are taken down" {
   tab.click("Remove")
   click_cell(tab, 27, 10)
   expect chords_heard() == ["", "18 9 6", "20 15 5"]
+}
+
+test "the tune leaves out a note that has gone, and the chord carries on" {
+  (tool, column, row, standing, plucked) = each(
+    ("Remove", 24, 7, "8 20 6 18 3 16 3 9 5", ""),
+    ("House", 23, 8, "8 20 6 18 3 16 3 9 5", ""),
+    ("Chimney", 23, 7, "8 20 6 18 3 16 14 1 3 9 5", "14 1"),
+  )
+  tab = open_calm()
+  tab.click("Call the evening")
+  wait(5200ms)
+  tab.click(tool)
+  click_cell(tab, column, row)
+  expect lengths(tab) == standing
+
+  // The 15 has already hummed in sympathy with the chord.
+  earlier = Speaker.sound.calls.size
+  wait(5500ms)
+  expect chords_heard() == ["", "18 9 6"]
+  expect heard(:plucked).map(length => "{length}").join(" ") == plucked
+  expect heard(:blown) == [3, 3, 3, 3]
+  wait(41s)
+  expect Speaker.sound.calls[earlier..].all(call => call.args.note.length() != 15)
+  expect Speaker.bow.calls.all(call => call.args.notes.all(note => note.length() != 15))
 }
 
 test "ending the evening lifts the bows, and the next one starts from the top" {
