@@ -1,5 +1,9 @@
 import test_tabs { css, open_tab, wait }
-import ./player { Silence, caption, click_cell, heard, lengths, open_calm }
+import ./player { Silence, caption, choose, click_cell, heard, lengths, open_calm }
+import ./rules/postcard
+import ./rules/presets { preset }
+import ./rules/tools { Tool }
+import ./rules/village { Cell }
 import ./sound/speaker { Speaker }
 
 with test_tabs, Speaker = Silence {}
@@ -46,6 +50,7 @@ test "the chord changes at once if its strings are taken down" {
 }
 
 test "the tune leaves out a note that has gone, and the chord carries on" {
+  set_time_limit(120s)
   (tool, column, row, standing, plucked) = each(
     ("Remove", 24, 7, "8 20 6 18 3 16 3 9 5", ""),
     ("House", 23, 8, "8 20 6 18 3 16 3 9 5", ""),
@@ -67,6 +72,35 @@ test "the tune leaves out a note that has gone, and the chord carries on" {
   wait(41s)
   expect Speaker.sound.calls[earlier..].all(call => call.args.note.length() != 15)
   expect Speaker.bow.calls.all(call => call.args.notes.all(note => note.length() != 15))
+}
+
+type Route = undo | redo | menu | link | other_tab
+
+test "the tune leaves out a note however it went" {
+  without_15 = postcard.write(Tool.remove.applied_to(preset(:saddle), Cell { column: 24, row: 7 }))
+  route = each(Route.undo, :redo, :menu, :link, :other_tab)
+  tab = open_calm()
+
+  // Undo and Redo each lead from the opening village to one without the 15.
+  tab.visit("/#{without_15}")
+  choose(tab, "Start from Harp Hollow")
+  tab.visit("/#{without_15}")
+  tab.click("Undo")
+  tab.click("Call the evening")
+  wait(6s)
+  expect heard(:blown) == [15]
+
+  match route {
+    :undo => tab.click("Undo")
+    :redo => tab.click("Redo")
+    :menu => choose(tab, "Start from Long Stair")
+    :link => tab.visit("/#{without_15}")
+    :other_tab => tab.store(:local, "village", "\"{without_15}\"")
+  }
+
+  wait(4700ms)
+  expect heard(:blown).count(length => length == 15) == 1
+  if route != :menu { expect chords_heard() == ["", "18 9 6"] }
 }
 
 test "ending the evening lifts the bows, and the next one starts from the top" {

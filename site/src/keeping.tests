@@ -1,5 +1,5 @@
-import test_tabs { BrowserTab, css, open_blank_tab, open_tab, wait }
-import ./player { Silence, caption, lengths, opening_lengths }
+import test_tabs { css, open_blank_tab, open_tab, wait }
+import ./player { Silence, caption, choose, lengths, opening_lengths }
 import ./sound/speaker { Speaker }
 
 with test_tabs, Speaker = Silence {}
@@ -8,11 +8,6 @@ const knoll_lengths = "10 18 8 4 15 6 7 4 5"
 
 // Two cottages that stand three plots apart.
 const link = "/#slope-10000010" + "00".repeat(27)
-
-fn choose(tab: BrowserTab, item: Str) {
-  tab.click("Villages")
-  tab.click(item)
-}
 
 test "a bare hill says what to do, has a quiet evening, and can be undone" {
   tab = open_tab("/")

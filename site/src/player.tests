@@ -21,6 +21,11 @@ pub fn click_cell(tab: BrowserTab, column: Int, row: Int) {
   tab.pointer_up()
 }
 
+pub fn choose(tab: BrowserTab, item: Str) {
+  tab.click("Villages")
+  tab.click(item)
+}
+
 // The lengths that are written on the notes that match, as in "8 20".
 pub fn lengths(tab: BrowserTab, selector: Str = ".note:not(.planned)") -> Text {
   tab.texts(css("{selector} .name")).map(label => Text(label.cut(' ').0)).join(" ")

@@ -30,7 +30,7 @@ pub fn toggle_sound() {
 }
 
 pub fn play(note: Span, touch: Touch, strength: F64) {
-  // A strum takes a moment, in which one of its strings may be taken down.
+  // A note that has gone doesn't stir its relations either.
   if not town.notes.has(note) { return }
   ring(note, touch, strength, none)
   stir_relations(note, strength)
@@ -61,6 +61,9 @@ pub action strum(notes: List<Span>) {
 
 pub action ring(note: Span, touch: Touch, strength: F64, answers: Length?) {
   overlap if running
+
+  // A tune or a strum takes a while, in which one of its notes may be taken down.
+  if not town.notes.has(note) { return }
 
   id = @next_id
   @next_id += 1
