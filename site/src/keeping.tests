@@ -1,13 +1,22 @@
-import test_tabs { css, open_blank_tab, open_tab, wait }
-import ./player { Silence, caption, choose, lengths, opening_lengths }
+import test_tabs { BrowserTab, css, open_blank_tab, open_tab, wait }
+import ./player { Silence, caption, choose, click_cell, lengths, opening_lengths }
 import ./sound/speaker { Speaker }
 
 with test_tabs, Speaker = Silence {}
 
 const knoll_lengths = "10 18 8 4 15 6 7 4 5"
 
-// Two cottages that stand three plots apart.
+// Two cottages that stand three plots apart, and two that stand five apart.
 const link = "/#slope-10000010" + "00".repeat(27)
+const second_link = "/#slope-100000000010" + "00".repeat(25)
+
+// The player's own village is Bellwether Knoll, and they've just opened the link.
+fn open_link_over_knoll() -> BrowserTab {
+  tab = open_tab("/")
+  choose(tab, "Start from Bellwether Knoll")
+  tab.visit(link)
+  tab
+}
 
 test "a bare hill says what to do, has a quiet evening, and can be undone" {
   tab = open_tab("/")
@@ -43,11 +52,48 @@ test "a copied link opens the same village for a friend" {
 }
 
 test "opening a link doesn't cost the player their own village" {
-  tab = open_tab("/")
-  choose(tab, "Start from Bellwether Knoll")
-  tab.visit(link)
+  tab = open_link_over_knoll()
   expect lengths(tab) == "3"
   if each(true, false) { tab.click("Undo") } else { tab.reload() }
+  expect lengths(tab) == knoll_lengths
+}
+
+test "Redo shows a shared village without keeping it" {
+  tab = open_link_over_knoll()
+  tab.click("Undo")
+  tab.click("Redo")
+  expect lengths(tab) == "3"
+  tab.reload()
+  expect lengths(tab) == knoll_lengths
+}
+
+test "Undo from a second link shows the first without keeping it" {
+  tab = open_link_over_knoll()
+  tab.visit(second_link)
+  expect lengths(tab) == "5"
+  tab.click("Undo")
+  expect lengths(tab) == "3"
+  tab.reload()
+  expect lengths(tab) == knoll_lengths
+}
+
+test "building on a shared village makes it the player's own" {
+  tab = open_link_over_knoll()
+  tab.click("Undo")
+  tab.click("Redo")
+  click_cell(tab, 5, 2)
+  expect lengths(tab) == "3 2"
+  tab.reload()
+  expect lengths(tab) == "3 2"
+}
+
+test "undoing a build on a shared village, and then its link, gives the player their own back" {
+  tab = open_link_over_knoll()
+  click_cell(tab, 5, 2)
+  tab.click("Undo")
+  tab.click("Undo")
+  expect lengths(tab) == knoll_lengths
+  tab.reload()
   expect lengths(tab) == knoll_lengths
 }
 
