@@ -15,10 +15,10 @@ import ./state/town
 with Speaker = Synth {}
 
 // Every note that starts to sound is a note that the village has at that moment.
-claim before Speaker.sound(note, _, _) { is_real_note(town.village, note) }
+claim before Speaker.sound(note, _, _) { is_real_note(town.showing.village, note) }
 
 claim before Speaker.bow(notes, _) {
-  every note in notes { is_real_note(town.village, note) }
+  every note in notes { is_real_note(town.showing.village, note) }
 }
 
 view Page() {

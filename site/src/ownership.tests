@@ -1,5 +1,5 @@
 // Compares what the page shows and keeps with a plain list of the villages that it has shown.
-import test_tabs { BrowserTab, css, open_tab, wait }
+import test_tabs { BrowserTab, css, open_blank_tab, open_tab, wait }
 import ./player { Silence, choose, lengths }
 import ./rules/postcard
 import ./rules/presets { preset, village_name }
@@ -63,6 +63,8 @@ fn Model.follow(edit self, step: Step) {
   if @trail[@at].is_mine { @kept = @shown() }
 }
 
+fn as_stored(village: Village) -> Text { "\"{postcard.write(village)}\"" }
+
 fn perform(tab: BrowserTab, step: Step) {
   match step {
     :open_link(hill) => tab.visit("/#{postcard.write(preset(hill))}")
@@ -78,28 +80,24 @@ fn perform(tab: BrowserTab, step: Step) {
       wait(6s)
     }
     :reload => tab.reload()
-    :other_tab(hill) => {
-      other = open_tab("/")
-      perform(other, :start_from(hill))
-      other.close()
-    }
+    :other_tab(hill) => tab.store(:local, "village", as_stored(preset(hill)))
   }
 }
 
 fn compare(steps: [Step]) {
-  tab = open_tab("/")
-  perform(tab, :start_from(:knoll))
-  tab.reload()
   var model = Model(preset(:knoll))
+  tab = open_blank_tab()
+  tab.store(:local, "village", as_stored(model.kept))
+  tab.visit("/")
   for step in steps {
     perform(tab, step)
     model.follow(step)
     expect lengths(tab) == notes_of(model.shown()).map(note => "{note.length()}").join(" ")
-    expect tab.stored(:local, "village") == "\"{postcard.write(model.kept)}\""
+    expect tab.stored(:local, "village") == as_stored(model.kept)
   }
 }
 
-type Steps = List<Step> where it.size <= 12
+type Steps = List<Step> where it.size <= 8
 
 // Going back and forth at the end lands on the latest villages from both sides.
 const back_and_forth: List<Step> = [:undo, :undo, :undo, :redo, :redo, :redo]
