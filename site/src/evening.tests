@@ -103,6 +103,16 @@ test "the tune leaves out a note however it went" {
   if route != :menu { expect chords_heard() == ["", "18 9 6"] }
 }
 
+test "a chord carries on when one of its notes gains a twin" {
+  tab = open_calm()
+  tab.click("Call the evening")
+  wait(5200ms)
+  tab.click("Chimney")
+  click_cell(tab, 3, 12)
+  expect lengths(tab) == "2 6 20 6 18 3 16 15 3 9 5"
+  expect chords_heard() == ["", "18 9 6"] and tab.count(css(".bowed")) == 3
+}
+
 test "ending the evening lifts the bows, and the next one starts from the top" {
   tab = open_tab("/")
   tab.click("Call the evening")
