@@ -1,5 +1,6 @@
 import test_tabs { css, open_tab, wait }
 import ./player { Silence, caption, choose, click_cell, heard, lengths, open_calm }
+import ./rules/chords { concert_in }
 import ./rules/postcard
 import ./rules/presets { preset }
 import ./rules/tools { Tool }
@@ -111,6 +112,23 @@ test "a chord carries on when one of its notes gains a twin" {
   click_cell(tab, 3, 12)
   expect lengths(tab) == "2 6 20 6 18 3 16 15 3 9 5"
   expect chords_heard() == ["", "18 9 6"] and tab.count(css(".bowed")) == 3
+}
+
+type Builds = List<(Tool, Cell)> where it.size <= 8
+
+test "within a bar, a chord is struck just when its lengths change" (builds: Builds) {
+  tab = open_calm()
+  tab.click("Call the evening")
+  wait(5200ms)
+  var expected: List<Text> = ["", "18 9 6"]
+  for (tool, cell) in builds {
+    village = tool.applied_to(preset(:saddle), cell)
+    tab.visit("/#{postcard.write(village)}")
+    chord = (concert_in(village).first()?.lengths() else []).map(length => "{length}").join(" ")
+    if expected.last() != chord { expected.push(chord) }
+  }
+
+  expect chords_heard() == expected
 }
 
 test "ending the evening lifts the bows, and the next one starts from the top" {
