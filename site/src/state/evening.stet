@@ -15,6 +15,9 @@ pub live chords = concert_in(town.village)
 pub live chord: Chord? = @time.chord(@chords)
 pub live bowed: List<Span> = @chord?.notes() else []
 
+// Notes of one length sound alike, so a chord carries on if a player only moves to a twin.
+live bowed_lengths = @bowed.map(note => note.length())
+
 pub fn begin_or_end() {
   ringing.wake_sound()
   @time = if @time.is_evening() { :night } else { :dusk }
@@ -29,13 +32,13 @@ task pass_time {
 
 task draw_bows {
   run while ringing.is_audible
-  restart on @time, @bowed
+  restart on @time, @bowed_lengths
 
   Speaker.bow(@bowed, length_of(@time))
 }
 
 task accompany {
-  restart on @time, @bowed
+  restart on @time, @bowed_lengths
 
   for note in @bowed { ringing.stir_relations(note, 0.4) }
   for note in descant(town.notes, @bowed) {
