@@ -1,0 +1,69 @@
+"""Uses the page as a person would, and hands back what came out of its speakers."""
+import array
+import base64
+import json
+import pathlib
+
+from .hearing import Sound
+
+STUDIO = (pathlib.Path(__file__).parent / "studio.js").read_text()
+SLOPE = [1] * 6 + [2] * 5 + [3] * 4 + [4] * 4 + [5] * 3 + [6] * 3 + [7] * 3 + [8] * 3
+
+
+class Player:
+    """Opens a fresh, windless page, with room to record this many seconds."""
+
+    def __init__(self, browser, seconds):
+        self.browser = browser
+        self.profile = browser.call("Target.createBrowserContext")
+        target = browser.call("Target.createTarget", url="about:blank", **self.profile)
+        self.session = browser.call("Target.attachToTarget", flatten=True, **target)["sessionId"]
+        self.call("Page.enable")
+        self.call("Runtime.enable")
+        source = f"{STUDIO}\nstudio.seconds = {seconds}"
+        self.call("Page.addScriptToEvaluateOnNewDocument", source=source)
+        self.call("Page.navigate", url=browser.site)
+        self.run("studio.until(() => document.readyState == 'complete')")
+        self.click("Calm")
+
+    def call(self, method, **params):
+        return self.browser.call(method, self.session, **params)
+
+    def run(self, code):
+        reply = self.call("Runtime.evaluate", expression=code, awaitPromise=True, returnByValue=True)
+        if "exceptionDetails" in reply:
+            raise RuntimeError(reply["exceptionDetails"]["exception"]["description"])
+        return reply["result"].get("value")
+
+    def wait(self, seconds):
+        return self.run(f"studio.wait({seconds})")
+
+    def click(self, label):
+        self.run(f"studio.button({json.dumps(label)}).click()")
+        self.wait(0)
+
+    def pluck(self, length):
+        self.click(f"length {length}")
+
+    def string(self, *lengths, start=0):
+        """Follows a link to a village whose only strings are these, end to end along the top row."""
+        roofs = {start + sum(lengths[:i]) for i in range(len(lengths) + 1)}
+        plots = (f"{14 - ground:x}0" if at in roofs else "00" for at, ground in enumerate(SLOPE))
+        self.run(f"location.hash = 'slope-{''.join(plots)}'; studio.until(() => !location.hash)")
+        self.wait(0)
+
+    def record(self, seconds):
+        """Lets time pass, and returns a function that gives its sound once the test has ended."""
+        start, end = self.wait(0), self.wait(seconds)
+        return lambda: self.sound_between(start, end)
+
+    def sound_between(self, start, end):
+        self.run("studio.finish()")
+        left, right = (
+            array.array("f", base64.b64decode(self.run(f"studio.samples({ear}, {start}, {end})")))
+            for ear in (0, 1)
+        )
+        return Sound(left, right, self.run("studio.rate"))
+
+    def close(self):
+        self.browser.call("Target.disposeBrowserContext", **self.profile)
