@@ -5,44 +5,13 @@
 
     SITE=site/tmp/site test/sound.py -k bowed
 """
-import os
 import sys
 import unittest
 
 sys.dont_write_bytecode = True
-from support import chromium
-from support.player import Player
+from support.listening import AUDIBLE, SILENT, Listening
 
 LENGTHS = range(1, 31)
-
-# These are root mean squares, where 1 is full scale.
-AUDIBLE = 0.01
-SILENT = 0.0001
-
-
-def setUpModule():
-    global browser
-    browser = unittest.enterModuleContext(chromium.start(os.environ["SITE"]))
-
-
-class Listening(unittest.TestCase):
-    def open(self, seconds):
-        player = Player(browser, seconds)
-        self.addCleanup(player.close)
-        return player
-
-    def tearDown(self):
-        errors, browser.errors = browser.errors, []
-        self.assertEqual(errors, [])
-
-    def expect_strings(self, recording, lengths):
-        sound = recording()
-        self.assertGreater(sound.level, AUDIBLE)
-        self.assertLess(sound.peak, 1)
-        self.assertEqual(sound.lengths(), lengths)
-
-    def expect_silence(self, recording):
-        self.assertLess(recording().level, SILENT)
 
 
 class Tuning(Listening):

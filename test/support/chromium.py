@@ -58,6 +58,7 @@ def start(folder):
         program = os.environ.get("CHROME_PATH") or shutil.which("chromium") or "google-chrome"
         flags = ["--headless", "--remote-debugging-pipe", f"--user-data-dir={profile}"]
         flags += ["--disable-background-networking", "--mute-audio"]
+        flags.append("--autoplay-policy=document-user-activation-required")
         if os.geteuid() == 0:
             flags.append("--no-sandbox")  # Chromium has none for root, and won't start otherwise.
 

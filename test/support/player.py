@@ -20,17 +20,20 @@ class Player:
         self.session = browser.call("Target.attachToTarget", flatten=True, **target)["sessionId"]
         self.call("Page.enable")
         self.call("Runtime.enable")
+        self.call("Page.setBypassCSP", enabled=True)  # The page's policy would refuse the live tap.
         source = f"{STUDIO}\nstudio.seconds = {seconds}"
         self.call("Page.addScriptToEvaluateOnNewDocument", source=source)
         self.call("Page.navigate", url=browser.site)
         self.run("studio.until(() => document.readyState == 'complete')")
-        self.click("Calm")
+        self.click("Calm", allows_sound=False)
 
     def call(self, method, **params):
         return self.browser.call(method, self.session, **params)
 
-    def run(self, code):
-        reply = self.call("Runtime.evaluate", expression=code, awaitPromise=True, returnByValue=True)
+    def run(self, code, **options):
+        reply = self.call(
+            "Runtime.evaluate", expression=code, awaitPromise=True, returnByValue=True, **options
+        )
         if "exceptionDetails" in reply:
             raise RuntimeError(reply["exceptionDetails"]["exception"]["description"])
         return reply["result"].get("value")
@@ -38,12 +41,12 @@ class Player:
     def wait(self, seconds):
         return self.run(f"studio.wait({seconds})")
 
-    def click(self, label):
-        self.run(f"studio.button({json.dumps(label)}).click()")
+    def click(self, label, allows_sound=True):
+        self.run(f"studio.button({json.dumps(label)}).click()", userGesture=allows_sound)
         self.wait(0)
 
-    def pluck(self, length):
-        self.click(f"length {length}")
+    def pluck(self, length, **options):
+        self.click(f"length {length}", **options)
 
     def string(self, *lengths, start=0):
         """Follows a link to a village whose only strings are these, end to end along the top row."""

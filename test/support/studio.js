@@ -1,6 +1,6 @@
 // Runs before the page does. The page gets a clock that moves only when the test waits, and an
 // AudioContext that renders into memory in step with that clock. So the page's own Web Audio graph
-// makes the samples, and they don't depend on how busy the machine is.
+// makes the samples, and they don't depend on how busy the machine is. `goLive` opts out of that.
 window.studio = (() => {
   const rate = 22050
   const quantum = 128 / rate
@@ -47,7 +47,7 @@ window.studio = (() => {
     // As in a browser, the sound takes a moment to start.
     async resume() {
       await new Promise(started => setTimeout(started, 50))
-      this.become("running")
+      if (!studio.isHeld) this.become("running")
     }
 
     async play(seconds) {
@@ -68,10 +68,58 @@ window.studio = (() => {
     async finish() { this.recording ??= await this.#render() }
   }
 
+  // The browser's own AudioContext, which plays in real time, and only once the browser allows it.
+  class LiveRecorder extends AudioContext {
+    #tap = new GainNode(this)
+    #ears = [[], []]
+
+    constructor() {
+      super({ sampleRate: rate })
+      recorder = this
+      this.ready = this.#connect()
+    }
+
+    async #connect() {
+      const source = `registerProcessor("tap", class extends AudioWorkletProcessor {
+        process([input]) { this.port.postMessage(input); return true }
+      })`
+      await this.audioWorklet.addModule(`data:text/javascript,${encodeURIComponent(source)}`)
+      const worklet = new AudioWorkletNode(this, "tap")
+      worklet.port.onmessage = ({ data }) => data.forEach((part, i) => this.#ears[i].push(...part))
+      this.#tap.connect(worklet).connect(super.destination)
+    }
+
+    get destination() { return this.#tap }
+    play() { return this.ready }
+
+    // The recording begins at the first sound, and lasts a second.
+    async finish() {
+      const start = () => this.#ears[0].findIndex(sample => sample != 0)
+      const hasEnough = () => start() >= 0 && this.#ears[1].length > start() + rate
+      const deadline = AbortSignal.timeout(30_000)
+      await studio.until(() => hasEnough() || deadline.aborted)
+      if (!hasEnough()) throw new Error(`nothing was heard, and the sound is ${this.state}`)
+      this.recording = { getChannelData: ear => Float32Array.from(this.#ears[ear].slice(start())) }
+    }
+  }
+
   window.AudioContext = Recorder
 
   return {
     rate,
+    goLive() { window.AudioContext = LiveRecorder },
+    state: () => recorder.state,
+
+    // Stops the sound and its clock, as a phone call does. The page can't resume it meanwhile.
+    hold(state) {
+      this.isHeld = true
+      recorder?.become(state)
+    },
+
+    release() {
+      this.isHeld = false
+      recorder.become("running")
+    },
 
     // Returns how far the recording has got, in seconds.
     async wait(seconds) {

@@ -8,9 +8,20 @@ import ./waveforms
 
 const echo_seconds = 3
 
-// Voices connect to `input`, which reaches `volume` both directly and by way of the valley's echo.
-type Mixer { context: AudioContext, input: GainNode, volume: GainNode, noise: AudioBuffer }
+// Sound takes a moment to start, so a note waits for it. After this long the note is dropped, or it
+// would be heard late, when its string may have gone.
+const longest_wait = 500ms
 
+type Device { context: AudioContext, echo: AudioBuffer, noise: AudioBuffer }
+
+// Voices connect to `input`, which reaches `volume` both directly and by way of the valley's echo.
+type Mixer { input: GainNode, volume: GainNode, noise: AudioBuffer }
+
+var device: Device? = none
+var is_switched_on = false
+
+// There's a mixer only while sound is getting out. Each silence ends with a new one, so that
+// nothing from before it is heard afterward.
 var mixer: Mixer? = none
 var bows = List<GainNode>()
 var plucks = Map<Length, AudioBuffer>()
@@ -18,79 +29,137 @@ var plucks = Map<Length, AudioBuffer>()
 pub data Synth {}
 
 pub Synth is Speaker {
-  fn switch(self, is_on: Bool) {
-    set_volume(if is_on { 0.8 } else { 0.0 })
-  }
-
-  fn sound(self, note: Span, touch: Touch, strength: F64) {
-    output = output_for(note) else return
-    match touch {
-      :plucked => voices.pluck(output, pluck_of(note.length()), strength)
-      :hummed => voices.hum(output, note.length(), strength)
-      :blown => {
-        voices.pluck(output, pluck_of(note.length()), 0.4 * strength)
-        voices.hum(output, note.length(), strength)
-      }
-    }
-  }
-
-  fn bow(self, notes: [Span], time: Duration) { change_bows(notes, seconds_in(time)) }
+  fn switch(self, is_on: Bool) { switch_to(is_on) }
+  fn sound(self, note: Span, touch: Touch, strength: F64) { start_note(note, touch, strength) }
+  fn bow(self, notes: [Span], time: Duration) { hold_chord(notes, seconds_in(time)) }
   fn whoosh(self, time: Duration, strength: F64) { start_whoosh(seconds_in(time), strength) }
 }
 
 fn seconds_in(time: Duration) -> F64 { F64(time.ms()) / 1000.0 }
 
-fn change_bows(notes: [Span], seconds: F64) {
+action start_note(note: Span, touch: Touch, strength: F64) {
+  overlap if running
+
+  mix = await mixer_soon() else return
+  output = output_for(mix, note)
+  match touch {
+    :plucked => voices.pluck(output, pluck_of(note.length()), strength)
+    :hummed => voices.hum(output, note.length(), strength)
+    :blown => {
+      voices.pluck(output, pluck_of(note.length()), 0.4 * strength)
+      voices.hum(output, note.length(), strength)
+    }
+  }
+}
+
+// A chord can't be late, since the next one replaces it. So it's struck whenever the sound starts.
+action hold_chord(notes: List<Span>, seconds: F64) {
+  restart if running
+
   for bow in @bows {
     bow.gain.set_target_at_time(0, bow.context.current_time, 0.2)
   }
 
   @bows.clear()
+  loop {
+    if @mixer is some(mix) { draw_bows(mix, notes, seconds) } else { resume() }
+    had_mixer = @mixer is not none
+    await until (@mixer is not none) != had_mixer
+  }
+}
+
+fn draw_bows(mix: Mixer, notes: [Span], seconds: F64) {
   for note in notes {
-    output = output_for(note) else return
-    bow = GainNode(output.context)
-    bow.connect(output)
+    bow = GainNode(mix.input.context)
+    bow.connect(output_for(mix, note))
     voices.bow(bow, note.length(), seconds)
     @bows.push(bow)
   }
 }
 
-fn start_whoosh(seconds: F64, strength: F64) {
-  if @mixer is some(mix) { voices.whoosh(mix.input, mix.noise, seconds, strength) }
-}
-
-fn set_volume(level: F64) {
-  if @mixer is none and window.supports("AudioContext") { @mixer = new_mixer() }
-  mix = @mixer else return
-  mix.volume.gain.set_target_at_time(level, mix.context.current_time, 0.03)
-  resume(mix.context)
-}
-
-// A phone may suspend the sound, as for a call. If it won't resume now, Listen tries again.
-action resume(context: AudioContext) {
+action start_whoosh(seconds: F64, strength: F64) {
   overlap if running
 
+  mix = await mixer_soon() else return
+  voices.whoosh(mix.input, mix.noise, seconds, strength)
+}
+
+fn mixer_soon() -> Mixer? {
+  if @mixer is none {
+    resume()
+    await race(() => { await until @mixer is not none }, () => await sleep(longest_wait))
+  }
+
+  @mixer
+}
+
+fn switch_to(is_on: Bool) {
+  @is_switched_on = is_on
+  if @device is none and window.supports("AudioContext") { @device = new_device() }
+  if is_on { resume() } else { hold_chord.stop() }
+  update_mixer()
+}
+
+// A phone may suspend the sound, as for a call. If it won't resume now, the next note tries again.
+action resume() {
+  restart if running
+
+  context = @device?.context else return
   await context.resume() catch _ { return }
 }
 
+task follow_device {
+  run while @device is some(device)
+
+  loop {
+    update_mixer()
+    _ = await device.context.next_statechange()
+  }
+}
+
+fn update_mixer() {
+  if @device is some(device) and @is_switched_on and device.context.state == :running {
+    if @mixer is none { @mixer = new_mixer(device) }
+  } else if @mixer.take() is some(mix) {
+    unplug(mix.volume)
+  }
+}
+
+// Sound that's still playing fades first, so that it doesn't click.
+action unplug(volume: GainNode) {
+  overlap if running
+
+  if volume.context.state == :running {
+    volume.gain.set_target_at_time(0, volume.context.current_time, 0.03)
+    await sleep(300ms)
+  }
+
+  volume.disconnect()
+}
+
 // A note is heard from its own side of the village.
-fn output_for(note: Span) -> StereoPannerNode? {
-  mix = try @mixer
+fn output_for(mix: Mixer, note: Span) -> StereoPannerNode {
   across = F64(note.left + note.right) / F64(columns - 1) - 1.0
-  place = StereoPannerNode(mix.context, pan: 0.8 * across)
+  place = StereoPannerNode(mix.input.context, pan: 0.8 * across)
   place.connect(mix.input)
   place
 }
 
-fn new_mixer() -> Mixer {
+fn new_device() -> Device {
   context = AudioContext()
-  (input, volume) = (GainNode(context), GainNode(context))
+  noise = buffer_of(waveforms.noise(7, 2 * waveforms.sample_rate))
+  Device { context, echo: echo_for(context), noise }
+}
+
+fn new_mixer(device: Device) -> Mixer {
+  context = device.context
+  (input, volume) = (GainNode(context), GainNode(context, gain: 0.8))
   limiter = DynamicsCompressorNode(context, threshold: -14, knee: 12, ratio: 12)
-  echo = ConvolverNode(context, buffer: echo_for(context))
+  echo = ConvolverNode(context, buffer: device.echo)
   input.connect(limiter)
   input.connect(echo).connect(GainNode(context, gain: 0.7)).connect(limiter)
   limiter.connect(volume).connect(context.destination)
-  Mixer { context, input, volume, noise: buffer_of(waveforms.noise(7, 2 * waveforms.sample_rate)) }
+  Mixer { input, volume, noise: device.noise }
 }
 
 fn echo_for(context: AudioContext) -> AudioBuffer {
