@@ -32,6 +32,7 @@ pub fn strings_of(village: Village) -> List<Span> {
 
   // No string is listed twice.
   claim every i in 1..result.size { result[i - 1].left < result[i].left }
+  claim are_apart(result)
 
   // No string slopes, or passes through the hill or through anyone's home.
   claim every string in result { hangs_free(village, string) }
@@ -81,6 +82,7 @@ pub fn parts_of(village: Village, string: Span) -> List<Span> {
     and result[0].left == string.left
     and result[result.size - 1].right == string.right
   claim every i in 1..result.size { result[i - 1].right == result[i].left }
+  claim are_apart(result)
   claim every part in result { is_part(village, string, part) }
 
   var parts = List<Span>(), left = string.left
@@ -100,9 +102,15 @@ pub spec fn is_part(village: Village, string: Span, part: Span) -> Bool {
   part.row == string.row
     and string.left <= part.left
     and part.right <= string.right
-    and (part.left == string.left or village.at(part.left, part.row) == :chimney)
-    and (part.right == string.right or village.at(part.right, part.row) == :chimney)
-    and every between in part.left + 1..part.right { village.at(between, part.row) != :chimney }
+    and (part.left == string.left or is_touched(village, part.left, part.row))
+    and (part.right == string.right or is_touched(village, part.right, part.row))
+    and every between in part.left + 1..part.right { not is_touched(village, between, part.row) }
+}
+
+// The plot's chimney reaches this row. Like `hangs_free`, this doesn't share `Village.at`.
+spec fn is_touched(village: Village, column: Column, row: Row) -> Bool {
+  plot = village.plots[column]
+  1 <= row - plot.ground - plot.storeys <= plot.chimney
 }
 
 pub spec fn is_real_note(village: Village, note: Span) -> Bool {
@@ -116,5 +124,30 @@ pub fn notes_of(village: Village) -> List<Span> {
     every part in parts_of(village, string) { result.has(part) }
   }
 
-  strings_of(village).flat_map(string => parts_of(village, string))
+  // No note is listed twice, so none is drawn, counted or blown twice.
+  claim are_apart(result)
+
+  strings = strings_of(village)
+  var notes = List<Span>()
+  for done, string in strings {
+    invariant are_apart(notes)
+    invariant every note in notes {
+      every later in strings[done..] { not overlap(note, later) }
+    }
+
+    notes.append(parts_of(village, string))
+  }
+
+  notes
+}
+
+spec fn overlap(a: Span, b: Span) -> Bool {
+  a.row == b.row and a.left < b.right and b.left < a.right
+}
+
+// No two share a stretch of wire. A span overlaps itself, so none is listed twice.
+spec fn are_apart(spans: [Span]) -> Bool {
+  every j in 0..spans.size {
+    every i in 0..j { not overlap(spans[i], spans[j]) }
+  }
 }

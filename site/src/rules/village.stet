@@ -41,7 +41,17 @@ pub fn Village.new(hill: Hill) -> Village {
   Village { hill, plots: ground_heights(hill).map(ground => Plot { ground }) }
 }
 
-pub fn Village.at(self, column: Column, row: Int) -> Filling { @plots[column].at(row) }
+pub fn Village.at(self, column: Column, row: Int) -> Filling {
+  // The other claims rely on this function, so these go by the plot's own numbers.
+  spec plot = @plots[column]
+  spec roof = plot.ground + plot.storeys
+  claim (result == :earth) == (row < plot.ground)
+  claim (result == :wall) == (plot.ground <= row < roof)
+  claim (result == :roof) == (plot.storeys > 0 and row == roof)
+  claim (result == :chimney) == (roof < row <= roof + plot.chimney)
+
+  @plots[column].at(row)
+}
 
 // Builds a house with its roof in the cell, or moves the roof that the plot has. A chimney keeps
 // its top where it was, so that it goes on touching the same strings.
