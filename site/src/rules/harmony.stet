@@ -34,6 +34,56 @@ pub fn are_simply_related(a: Length, b: Length) -> Bool {
   max(a, b) / a.gcd(b) <= largest_simple_term
 }
 
+// The lengths are as p is to q.
+spec fn are_as(a: Length, b: Length, p: Length, q: Length) -> Bool { a * q == b * p }
+
+// These say what the two functions above mean, with no gcd or division. Lowest terms are never
+// larger than the lengths themselves, so they're Lengths too.
+pub proof fn scores_lowest_terms(a: Length, b: Length) {
+  claim any p: Length {
+    any q: Length { are_as(a, b, p, q) and complexity(a, b) == p + q }
+  }
+
+  claim every p: Length {
+    every q: Length {
+      if are_as(a, b, p, q) { complexity(a, b) <= p + q }
+    }
+  }
+
+  claim are_simply_related(a, b) == any p in 1..=6 {
+    any q in 1..=6 { are_as(a, b, p, q) }
+  }
+
+  unit = a.gcd(b)
+  prove are_as(a, b, a / unit, b / unit)
+  prove every p: Length {
+    every q: Length {
+      if are_as(a, b, p, q) { a / unit <= p and b / unit <= q }
+    }
+  } by {
+    no_terms_are_lower(a, b, p, q)
+  }
+}
+
+// If p doesn't divide a, the remainders are lower terms of the same ratio, as in Euclid's method.
+proof fn no_terms_are_lower(a: Length, b: Length, p: Length, q: Length) {
+  require are_as(a, b, p, q)
+  claim a / a.gcd(b) <= p and b / a.gcd(b) <= q
+  decreases p
+
+  times = a / p
+  if a % p == 0 {
+    prove a == times * p and b == times * q
+    prove a % times == 0 and b % times == 0
+    prove a.gcd(b) % times == 0
+    prove times <= a.gcd(b)
+  } else {
+    prove p * (b - times * q) == q * (a % p)
+    prove 0 < b - times * q < q
+    no_terms_are_lower(a, b, a % p, b - times * q)
+  }
+}
+
 // The other notes that ring when one is sounded.
 pub fn in_sympathy(notes: [Span], sounded: Span) -> List<Span> {
   claim every note in result { notes.has(note) }
@@ -47,11 +97,35 @@ pub fn in_sympathy(notes: [Span], sounded: Span) -> List<Span> {
 // What the evening air plays over a chord. It rises and falls through the other notes that are
 // simply related to most of the chord.
 pub fn descant(notes: [Span], chord: [Span]) -> List<Span> {
+  claim every note in result { can_accompany(note, notes, chord) }
+  claim result.size == if notes.any(note => can_accompany(note, notes, chord)) { 6 } else { 0 }
+
+  // It starts on the lowest such note, and comes back down the way that it went up.
+  claim every note in notes {
+    if can_accompany(note, notes, chord) { result[0].length() >= note.length() }
+  }
+
+  claim result.is_empty() or (result[4] == result[2] and result[5] == result[1])
+
+  // It rises through the lowest four, and leaves out no note that's lower than the last of them.
+  claim every note in notes {
+    if can_accompany(note, notes, chord) { result.has(note) or note.length() <= result[3].length() }
+  }
+
+  claim if notes.count(note => can_accompany(note, notes, chord)) >= 4 {
+    every step in 1..4 { result[step - 1].length() >= result[step].length() }
+  }
+
   scale = notes
     .filter(note => not chord.has(note) and suits(note, chord))
     .sorted_by(note => -note.length())
   if scale.is_empty() { return [] }
   [0, 1, 2, 3, 2, 1].map(step => scale[step % scale.size])
+}
+
+spec fn can_accompany(note: Span, notes: [Span], chord: [Span]) -> Bool {
+  related = chord.count(other => are_simply_related(note.length(), other.length()))
+  notes.has(note) and not chord.has(note) and related > chord.size - related
 }
 
 fn suits(note: Span, chord: [Span]) -> Bool {

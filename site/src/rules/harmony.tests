@@ -29,3 +29,17 @@ test "all 900 pairs of lengths agree with a search for their smallest ratio" {
     }
   }
 }
+
+fn descant_over_12_8_6(others: [Length]) -> List<Length> {
+  chord: List<Length> = [12, 8, 6]
+  var notes = List<Span>()
+  for row, right in chord + others { notes.push(Span { row, left: 0, right }) }
+  descant(notes, notes[..3]).map(note => note.length())
+}
+
+// 7 is related to none of the chord, and 1 only to its 6.
+test "the descant rises and falls through the lowest four notes that suit the chord" {
+  expect descant_over_12_8_6([3, 7, 24, 2, 1, 4, 9]) == [24, 9, 4, 3, 4, 9]
+  expect descant_over_12_8_6([4, 9]) == [9, 4, 9, 4, 9, 4]
+  expect descant_over_12_8_6([7, 1]) == []
+}
