@@ -13,14 +13,67 @@ pub fn Chord.complexity(self) -> Int {
   complexity(bass, middle) + complexity(bass, top) + complexity(middle, top)
 }
 
+// Of two chords that are equally simple, the one with the longer notes wins.
+fn Chord.rank(self) -> (Int, Int, Int, Int) {
+  (@complexity(), -@bass.length(), -@middle.length(), -@top.length())
+}
+
 // A village that has under three lengths plays a duet or a solo, in which a note is doubled. This
 // lists that note once.
-pub fn Chord.notes(self) -> List<Span> { one_of_each_length([@bass, @middle, @top]) }
+pub fn Chord.notes(self) -> List<Span> {
+  claim if is_triad(self) { result == [@bass, @middle, @top] }
+  claim every note in result { note == @bass or note == @middle or note == @top }
+  claim has_length_of(@bass, result)
+    and has_length_of(@middle, result)
+    and has_length_of(@top, result)
+  claim is_longest_first(result)
+
+  one_of_each_length([@bass, @middle, @top])
+}
 
 pub fn Chord.lengths(self) -> List<Length> { @notes().map(note => note.length()) }
 
 spec fn is_triad(chord: Chord) -> Bool {
   chord.bass.length() > chord.middle.length() > chord.top.length()
+}
+
+spec fn has_length_of(note: Span, notes: [Span]) -> Bool {
+  any other in notes { other.length() == note.length() }
+}
+
+// No length comes twice, either.
+spec fn is_longest_first(notes: [Span]) -> Bool {
+  every j in 0..notes.size {
+    every i in 0..j { notes[i].length() > notes[j].length() }
+  }
+}
+
+// This and `beats` are the claims' own, so that they don't share a mistake in `Chord.rank`.
+spec fn score(chord: Chord) -> Int {
+  complexity(chord.bass.length(), chord.middle.length())
+    + complexity(chord.bass.length(), chord.top.length())
+    + complexity(chord.middle.length(), chord.top.length())
+}
+
+// The first is simpler. Or they tie, and it has the longer note where they first differ.
+spec fn beats(a: Chord, b: Chord) -> Bool {
+  if score(a) != score(b) { return score(a) < score(b) }
+  if a.bass.length() != b.bass.length() { return a.bass.length() > b.bass.length() }
+  if a.middle.length() != b.middle.length() { return a.middle.length() > b.middle.length() }
+  a.top.length() > b.top.length()
+}
+
+// Each has a bass of its own, and beats those that follow it.
+spec fn is_in_order(chords: [Chord]) -> Bool {
+  every j in 0..chords.size {
+    every i in 0..j {
+      beats(chords[i], chords[j]) and chords[i].bass.length() != chords[j].bass.length()
+    }
+  }
+}
+
+spec fn has_chord_over(bass: Span, chords: [Chord]) -> Bool {
+  any chord in chords { chord.bass.length() == bass.length() }
 }
 
 spec fn is_made_of(chord: Chord, notes: [Span]) -> Bool {
@@ -37,12 +90,12 @@ spec fn has_no_triad(bass: Span, notes: [Span]) -> Bool {
   }
 }
 
-// If the notes can make a triad over this bass, the chord is a triad that's at least as simple.
+// If the notes can make a triad over this bass, the chord is a triad that none of those beats.
 spec fn beats_all_over(chord: Chord, bass: Span, notes: [Span]) -> Bool {
   every middle in notes {
     every top in notes {
       rival = Chord { bass, middle, top }
-      if is_triad(rival) { is_triad(chord) and chord.complexity() <= rival.complexity() }
+      if is_triad(rival) { is_triad(chord) and not beats(rival, chord) }
     }
   }
 }
@@ -65,7 +118,21 @@ fn choose_chords(notes: [Span]) -> List<Chord> {
   claim every chord in result { is_made_of(chord, notes) }
   claim result.is_empty() == notes.is_empty()
   claim every chord in result { beats_all_over(chord, chord.bass, notes) }
-  claim every i in 1..result.size { result[i - 1].complexity() <= result[i].complexity() }
+  claim is_in_order(result)
+
+  // A bass that has a triad is left out only if six others have better ones.
+  claim result.size <= 6
+  claim every bass in notes {
+    has_no_triad(bass, notes)
+      or has_chord_over(bass, result)
+      or (result.size == 6 and every chord in result { beats_all_over(chord, bass, notes) })
+  }
+
+  // With no triad to play, there's one duet or solo, which has every length.
+  claim every chord in result {
+    is_triad(chord)
+      or (result.size == 1 and every note in notes { has_length_of(note, chord.notes()) })
+  }
 
   // The concert opens with the simplest triad of all.
   claim result.is_empty() or every bass in notes { beats_all_over(result[0], bass, notes) }
@@ -78,34 +145,64 @@ fn choose_chords(notes: [Span]) -> List<Chord> {
     return [Chord { bass, middle: top, top }]
   }
 
+  prove every chord in triads { beats_all_over(chord, chord.bass, notes) } by {
+    twins_change_nothing(chord, choices, notes)
+  }
+
+  spec all = triads
   triads.truncate(chords_in_a_concert)
+  prove every bass in notes {
+    if not has_no_triad(bass, notes) {
+      beats_all_over(triads[0], bass, notes)
+        and (has_chord_over(bass, triads)
+          or (triads.size == 6 and every chord in triads { beats_all_over(chord, bass, notes) }))
+    }
+  } by {
+    earlier_chords_beat(all, bass, notes)
+  }
+
   triads
 }
 
-fn simplest_over_each(notes: [Span]) -> List<Chord> {
-  claim every chord in result { is_triad(chord) and is_made_of(chord, notes) }
-  claim every chord in result { beats_all_over(chord, chord.bass, notes) }
-  claim every i in 1..result.size { result[i - 1].complexity() <= result[i].complexity() }
-  claim every bass in notes {
-    if result.is_empty() {
-      has_no_triad(bass, notes)
-    } else {
-      beats_all_over(result[0], bass, notes)
+proof fn twins_change_nothing(chord: Chord, choices: [Span], notes: [Span]) {
+  require every note in notes { has_length_of(note, choices) }
+  require beats_all_over(chord, chord.bass, choices)
+  claim beats_all_over(chord, chord.bass, notes)
+}
+
+// The chords that come before a bass's own beat every triad over it.
+proof fn earlier_chords_beat(chords: [Chord], bass: Span, notes: [Span]) {
+  require is_in_order(chords)
+  require every chord in chords { is_triad(chord) and beats_all_over(chord, chord.bass, notes) }
+  claim every j in 0..chords.size {
+    every i in 0..=j {
+      if chords[j].bass.length() == bass.length() { beats_all_over(chords[i], bass, notes) }
     }
   }
+}
+
+fn simplest_over_each(notes: [Span]) -> List<Chord> {
+  proved require is_longest_first(notes)
+  claim every chord in result { is_triad(chord) and is_made_of(chord, notes) }
+  claim every chord in result { beats_all_over(chord, chord.bass, notes) }
+  claim is_in_order(result)
+  claim every bass in notes { has_no_triad(bass, notes) or has_chord_over(bass, result) }
 
   var triads = List<Chord>()
   for i, bass in notes {
-    invariant every done in notes[..i] {
-      has_no_triad(done, notes) or any chord in triads { beats_all_over(chord, done, notes) }
+    invariant every done in notes[..i] { has_no_triad(done, notes) or has_chord_over(done, triads) }
+    invariant every chord in triads {
+      every later in notes[i..] { chord.bass.length() > later.length() }
+    }
+
+    invariant every k in 0..triads.size {
+      every j in 0..k { triads[j].bass.length() != triads[k].bass.length() }
     }
 
     if simplest_over(bass, notes) is some(chord) { triads.push(chord) }
   }
 
-  spec unsorted = triads
-  triads.sort_by(chord => chord.complexity())
-  prove every chord in unsorted { triads[0].complexity() <= chord.complexity() }
+  triads.sort_by(chord => chord.rank())
   triads
 }
 
@@ -116,7 +213,7 @@ fn simplest_over(bass: Span, notes: [Span]) -> Chord? {
     has_no_triad(bass, notes)
   }
 
-  triads_over(bass, notes).min_by(chord => chord.complexity())
+  triads_over(bass, notes).min_by(chord => chord.rank())
 }
 
 fn triads_over(bass: Span, notes: [Span]) -> List<Chord> {
@@ -132,15 +229,17 @@ fn triads_over(bass: Span, notes: [Span]) -> List<Chord> {
     .filter(chord => bass.length() > chord.middle.length() > chord.top.length())
 }
 
-// The longest comes first, so that a tie between chords doesn't depend on where the strings hang.
 fn one_of_each_length(notes: [Span]) -> List<Span> {
   claim every kept in result { notes.has(kept) }
-  claim every note in notes {
-    any kept in result { kept.length() == note.length() }
-  }
+  claim every note in notes { has_length_of(note, result) }
+  claim is_longest_first(result)
 
   var kept = List<Span>()
   for note in notes {
+    invariant every j in 0..kept.size {
+      every i in 0..j { kept[i].length() != kept[j].length() }
+    }
+
     if not kept.any(other => other.length() == note.length()) { kept.push(note) }
   }
 

@@ -30,27 +30,33 @@ test "a full concert leaves out the roughest basses" {
     == [3, 4, 6, 8, 12, 16]
 }
 
+// 12:8:4, 12:6:4 and 6:4:2 all score 12.
+test "of two chords that are equally simple, the one with the longer notes wins" {
+  expect chosen([4, 6, 8, 12])[0] == [12, 8, 4]
+  expect chosen([2, 4, 6, 12]) == [[12, 6, 4], [6, 4, 2]]
+}
+
 // This scores every triad, and goes down them in order, skipping a bass that it has had.
-fn slow_scores(lengths: [Length]) -> List<Int> {
-  var scored = List<(Int, Length)>()
+fn slow_concert(lengths: [Length]) -> List<(Int, List<Length>)> {
+  var scored = List<(Int, Int, Int, Int)>()
   for a in lengths {
     for b in lengths.filter(b => b < a) {
       for c in lengths.filter(c => c < b) {
-        scored.push((complexity(a, b) + complexity(b, c) + complexity(c, a), a))
+        scored.push((complexity(a, b) + complexity(b, c) + complexity(c, a), -a, -b, -c))
       }
     }
   }
 
-  var scores = List<Int>(), basses = Set<Length>()
-  for (score, bass) in scored.sorted() {
-    if not basses.has(bass) and scores.size < 6 { scores.push(score) }
-    basses.add(bass)
+  var concert = List<(Int, List<Length>)>(), basses = Set<Int>()
+  for (score, a, b, c) in scored.sorted() {
+    if not basses.has(a) and concert.size < 6 { concert.push((score, [-a, -b, -c])) }
+    basses.add(a)
   }
 
-  scores
+  concert
 }
 
-test "the concert is as simple as a search of every triad finds" (lengths: List<Length>) {
+test "the concert is the one that a search of every triad finds" (lengths: List<Length>) {
   triads = choose_chords(notes_with(lengths)).filter(chord => chord.notes().size == 3)
-  expect triads.map(chord => chord.complexity()) == slow_scores(lengths)
+  expect triads.map(chord => (chord.complexity(), chord.lengths())) == slow_concert(lengths)
 }
