@@ -1,17 +1,48 @@
 // A village as one word, to save or to put in a link. It's the hill's name, a dash, and then two
 // hex digits for each plot, which are its storeys and its chimney's height.
-import ./village { Cell, Hill, Row, Village, columns }
+import ./village { Cell, Hill, Plot, Row, Village, columns }
+
+pub spec fn spells(text: Str, village: Village) -> Bool {
+  (name, some(digits)) = text.cut('-') else return false
+  name == village.hill.name
+    and digits.size == 2 * columns
+    and every column in 0..columns { spells_plot(digits, column, village.plots[column]) }
+}
+
+spec fn spells_plot(digits: Str, column: Int, plot: Plot) -> Bool {
+  digit_of(digits[2 * column]) == plot.storeys and digit_of(digits[2 * column + 1]) == plot.chimney
+}
 
 pub fn write(village: Village) -> Text {
-  digits = village.plots.map(plot => plot.storeys.hex(1) + plot.chimney.hex(1)).join("")
+  claim spells(result, village)
+
+  var digits = ""
+  for column, plot in village.plots {
+    invariant digits.size == 2 * column
+    invariant every done in 0..column { spells_plot(digits, done, village.plots[done]) }
+
+    digits.add(plot.storeys.hex(1) + plot.chimney.hex(1))
+  }
+
+  proof cut_join(village.hill.name, '-', digits)
   "{village.hill.name}-{digits}"
 }
 
 pub fn parse(text: Str) -> Village? {
+  // A damaged link is never taken for some other village, and a whole one is never refused.
+  claim if result is some(village) { spells(text, village) }
+  claim every meant: Village {
+    if spells(text, meant) { result == meant }
+  }
+
   (name, some(digits)) = text.cut('-') else return none
   if digits.size != 2 * columns { return none }
   var village = Village(try Hill.from_name(name))
   for column in 0..columns {
+    invariant name == village.hill.name
+    invariant every done in 0..column { spells_plot(digits, done, village.plots[done]) }
+    invariant every bare in column..columns { village.plots[bare].storeys == 0 }
+
     storeys = try digits[2 * column].to_digit(16)
     chimney = try digits[2 * column + 1].to_digit(16)
     if storeys == 0 {
@@ -26,3 +57,6 @@ pub fn parse(text: Str) -> Village? {
 
   village
 }
+
+// Every village comes back just as it was, from storage or from a link.
+pub proof fn reads_back(village: Village) { claim parse(write(village)) == village }

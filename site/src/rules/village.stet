@@ -28,7 +28,7 @@ pub fn Plot.at(self, row: Int) -> Filling {
 
 pub type Hill = saddle | knoll | slope
 
-table ground_heights(hill: Hill) -> List<Row> {
+pub table ground_heights(hill: Hill) -> List<Row> {
   :saddle => [5, 6, 6, 6, 5, 5, 4, 4, 3, 3, 2, 2, 1, 1, 1, 1, 1, 1, 1, 2, 2, 2, 3, 3, 4, 4, 5, 5, 5, 5, 4]
   :knoll  => [1, 1, 1, 1, 2, 2, 2, 3, 3, 4, 4, 5, 5, 6, 6, 6, 6, 6, 5, 5, 4, 4, 3, 3, 2, 2, 2, 1, 1, 1, 1]
   :slope  => [1, 1, 1, 1, 1, 1, 2, 2, 2, 2, 2, 3, 3, 3, 3, 4, 4, 4, 4, 5, 5, 5, 6, 6, 6, 7, 7, 7, 8, 8, 8]
@@ -36,6 +36,9 @@ table ground_heights(hill: Hill) -> List<Row> {
 
 pub type Village { pub readonly hill: Hill, pub readonly plots: List<Plot> }
   claim @plots.size == columns
+
+  // So the hill's name is enough to save its shape.
+  claim every column in 0..columns { @plots[column].ground == ground_heights(@hill)[column] }
 
 pub fn Village.new(hill: Hill) -> Village {
   Village { hill, plots: ground_heights(hill).map(ground => Plot { ground }) }
