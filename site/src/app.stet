@@ -4,12 +4,18 @@ import ./panels/masthead { Masthead }
 import ./panels/programme { Programme }
 import ./panels/string_list { StringList }
 import ./panels/toolbar { Toolbar }
+import ./rules/postcard { leads_to, spells }
+import ./rules/presets { preset }
+import ./rules/showing { Showing }
 import ./rules/strings { is_real_note }
+import ./rules/tools { Tool }
+import ./rules/village { Cell, Hill, Village }
 import ./scene/stage { Stage }
 import ./sound/speaker { Speaker }
 import ./sound/synth { Synth }
 import ./state/commands { press_key }
 import ./state/evening
+import ./state/sharing
 import ./state/town
 
 with Speaker = Synth {}
@@ -20,6 +26,27 @@ claim before Speaker.sound(note, _, _) { is_real_note(town.showing.village, note
 claim before Speaker.bow(notes, _) {
   every note in notes { is_real_note(town.showing.village, note) }
 }
+
+// What's kept is the village that's showing, and never one that's just as it came from a link.
+claim before town.store(text) {
+  not town.showing.is_shared and spells(text, town.showing.village)
+}
+
+claim never uses Storage.set except [town.store]
+
+// A village becomes the player's own only if it was kept, they built it, or they chose it in the
+// menu.
+claim never uses Showing.own except [town.load, town.change_to]
+
+claim before town.change_to(next) {
+  (any hill: Hill { next == Village(hill) or next == preset(hill) })
+    or (next != town.showing.village and any tool: Tool {
+      any cell: Cell { next == tool.applied_to(town.showing.village, cell) }
+    })
+}
+
+// A copied link holds the village that's showing.
+claim before sharing.copy_to_clipboard(link) { leads_to(link, town.showing.village) }
 
 view Page() {
   <main

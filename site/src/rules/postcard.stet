@@ -58,5 +58,19 @@ pub fn parse(text: Str) -> Village? {
   village
 }
 
+pub spec fn leads_to(link: Str, village: Village) -> Bool {
+  link.cut('#').1 is some(text) and spells(text, village)
+}
+
+// The page's address, with the village in place of whatever follows its #.
+pub fn link_to(village: Village, address: Str) -> Text {
+  claim leads_to(result, village) and result.cut('#').0 == address.cut('#').0
+
+  (page, text) = (address.cut('#').0, write(village))
+  proof cut_is(address, '#')
+  proof cut_join(page, '#', text)
+  "{page}#{text}"
+}
+
 // Every village comes back just as it was, from storage or from a link.
 pub proof fn reads_back(village: Village) { claim parse(write(village)) == village }

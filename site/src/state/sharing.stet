@@ -5,11 +5,15 @@ import widgets/toasts
 import ../rules/postcard
 import ./town
 
-pub action copy_link() {
+pub fn copy_link() {
+  address = window.location.href
+  copy_to_clipboard(postcard.link_to(town.village, address))
+}
+
+action copy_to_clipboard(link: Text) {
   skip if running
 
-  address = window.location.href
-  if await Clipboard.write("{address.cut('#').0}#{postcard.write(town.village)}") {
+  if await Clipboard.write(link) {
     toasts.show("Copied a link to this village.", kind: :success)
   } else {
     toasts.show("This browser wouldn’t copy the link.", kind: :error)

@@ -3,12 +3,9 @@ import storage
 import extra/undo
 import ../rules/postcard
 import ../rules/presets { preset }
+import ../rules/showing { Showing }
 import ../rules/strings { notes_of }
 import ../rules/village { Village }
-
-// A village is shared while it's just as it came from a link. Each step of the history says so too,
-// since Undo and Redo mustn't save such a village over the player's own.
-pub data Showing { village: Village, is_shared: Bool }
 
 live saved = storage.slot("village", Text(""), on.outside_change: follow_other_tab())
 
@@ -19,7 +16,7 @@ pub live notes = notes_of(@village)
 
 pub fn change_to(next: Village) {
   visit(next)
-  @showing.is_shared = false
+  @showing = Showing.own(next)
   save()
 }
 
@@ -27,7 +24,7 @@ pub fn change_to(next: Village) {
 pub fn visit(next: Village) {
   if next == @village { return }
   @history.record(@showing)
-  @showing = Showing { village: next, is_shared: true }
+  @showing = Showing.shared(next)
 }
 
 pub fn step_back() {
@@ -39,12 +36,15 @@ pub fn step_forward() {
 }
 
 fn load() -> Showing {
-  Showing { village: postcard.parse(@saved.value) else preset(:saddle), is_shared: false }
+  Showing.own(postcard.parse(@saved.value) else preset(:saddle))
 }
 
 fn save() {
-  if not @showing.is_shared { @saved.set(postcard.write(@village)) }
+  if not @showing.is_shared { store(postcard.write(@showing.village)) }
 }
+
+// This is the only way to storage, so that app.stet can claim what goes there.
+fn store(text: Text) { @saved.set(text) }
 
 // The history goes, or Undo would erase the other tab's work.
 fn follow_other_tab() {
