@@ -1,8 +1,10 @@
 // Compares what the page shows and keeps with a plain list of the villages that it has shown.
+import random
 import test_tabs { BrowserTab, css, open_blank_tab, open_tab, wait }
 import ./player { Silence, choose, lengths }
 import ./rules/postcard
 import ./rules/presets { preset, village_name }
+import ./rules/sketch { crowded }
 import ./rules/strings { notes_of }
 import ./rules/tools { Tool }
 import ./rules/village { Cell, Hill, Village }
@@ -10,16 +12,23 @@ import ./sound/speaker { Speaker }
 
 with test_tabs, Speaker = Silence {}
 
-// Links hold the menu's own villages, so that one village often arrives both ways.
+type Cells = List<Cell> where it.size <= 8
+
+// What a link or another tab brings. It's often a village that the page also knows some other way.
+type Source = menu(Hill) | built(hill: Hill, roofs: Cells, chimneys: Cells) | in_history(u8) | kept
+
 type Step =
-  | open_link(Hill)
+  | open_link(Source)
+  | open_broken_link
+  | copy_link
   | start_from(Hill)
+  | start_bare(Hill)
   | use(Tool)
   | undo
   | redo
   | listen
   | reload
-  | other_tab(Hill)
+  | other_tab(Source)
 
 // This is where the first press of an arrow key aims.
 const middle = Cell { column: 15, row: 7 }
@@ -32,6 +41,15 @@ fn Model.new(kept: Village) -> Model {
 }
 
 fn Model.shown(self) -> Village { @trail[@at].village }
+
+fn Model.find(self, source: Source) -> Village {
+  match source {
+    :menu(hill) => preset(hill)
+    :built(hill, roofs, chimneys) => crowded(hill, roofs, chimneys)
+    :in_history(place) => @trail[Int(place) % @trail.size].village
+    :kept => @kept
+  }
+}
 
 fn Model.show(edit self, village: Village) {
   if village == @shown() { return }
@@ -47,17 +65,18 @@ fn Model.make_mine(edit self, village: Village) {
 
 fn Model.follow(edit self, step: Step) {
   match step {
-    :open_link(hill) => @show(preset(hill))
+    :open_link(source) => @show(@find(source))
     :start_from(hill) => @make_mine(preset(hill))
+    :start_bare(hill) => @make_mine(Village(hill))
     :use(tool) => {
       built = tool.applied_to(@shown(), middle)
       if built != @shown() { @make_mine(built) }
     }
     :undo => @at = max(@at - 1, 0)
     :redo => @at = min(@at + 1, @trail.size - 1)
-    :listen => {}
+    :listen | :open_broken_link | :copy_link => {}
     :reload => self = Model(@kept)
-    :other_tab(hill) => if preset(hill) != @kept { self = Model(preset(hill)) }
+    :other_tab(source) => if @find(source) != @kept { self = Model(@find(source)) }
   }
 
   if @trail[@at].is_mine { @kept = @shown() }
@@ -65,9 +84,15 @@ fn Model.follow(edit self, step: Step) {
 
 fn as_stored(village: Village) -> Text { "\"{postcard.write(village)}\"" }
 
-fn perform(tab: BrowserTab, step: Step) {
+fn perform(tab: BrowserTab, step: Step, model: Model) {
   match step {
-    :open_link(hill) => tab.visit("/#{postcard.write(preset(hill))}")
+    :open_link(source) => tab.visit("/#{postcard.write(model.find(source))}")
+    :open_broken_link => tab.visit("/#slope-1000")
+    :copy_link => {
+      choose(tab, "Copy a link to this village")
+      expect (tab.copied() else "").cut('#').1 == postcard.write(model.shown())
+    }
+    :start_bare(hill) => choose(tab, "Start on a bare {hill.name}")
     :start_from(hill) => choose(tab, "Start from {village_name(hill)}")
     :use(tool) => {
       tab.click(tool.label)
@@ -80,7 +105,7 @@ fn perform(tab: BrowserTab, step: Step) {
       wait(6s)
     }
     :reload => tab.reload()
-    :other_tab(hill) => tab.store(:local, "village", as_stored(preset(hill)))
+    :other_tab(source) => tab.store(:local, "village", as_stored(model.find(source)))
   }
 }
 
@@ -90,9 +115,10 @@ fn compare(steps: [Step]) {
   tab.store(:local, "village", as_stored(model.kept))
   tab.visit("/")
   for step in steps {
-    perform(tab, step)
+    perform(tab, step, model)
     model.follow(step)
     expect lengths(tab) == notes_of(model.shown()).map(note => "{note.length()}").join(" ")
+    expect tab.count(css(".house")) == model.shown().plots.count(plot => plot.storeys > 0)
     expect tab.stored(:local, "village") == as_stored(model.kept)
   }
 }
@@ -107,10 +133,45 @@ test "the kept village is always the last of the player's own that was shown" (s
   compare(steps + back_and_forth)
 }
 
+// Reloads and other tabs clear the history, so here they're rare, and it grows deep.
+fn long_visit(seed: Int) -> List<Step> {
+  var rng = random.new(seed), steps = List<Step>()
+  while steps.size < 200 {
+    hill = Hill.all[rng.below(3)]
+    cells = List.filled_by(8, _ => Cell { column: rng.below(31), row: rng.below(15) })
+    sources: List<Source> = [
+      :built(hill, cells[..6], cells[6..]),
+      :in_history(u8(rng.below(256))),
+      :kept,
+    ]
+    source = sources[rng.below(3)]
+    steps.append(match rng.below(50) {
+      0..=17 => [:open_link(source)]
+      18..=27 => [:use(Tool.all[rng.below(4)])]
+      28..=34 => List.filled(1 + rng.below(8), Step.undo)
+      35..=41 => List.filled(1 + rng.below(8), Step.redo)
+      42 => [:start_from(hill)]
+      43 => [:start_bare(hill)]
+      44..=45 => [:copy_link]
+      46 => [:open_broken_link]
+      47 => [:listen]
+      48 => [:reload]
+      else => [:other_tab(source)]
+    })
+  }
+
+  steps
+}
+
+test "a long visit keeps the right village at every step" {
+  set_time_limit(120s)
+  compare(long_visit(each(0..4)))
+}
+
 test "starting from the village that a link is showing makes it the player's own" {
-  compare([:open_link(:slope), :start_from(:slope), :undo, :redo, :reload])
+  compare([:open_link(:menu(:slope)), :start_from(:slope), :undo, :redo, :reload])
 }
 
 test "a link to the player's own village, while it's showing, leaves it their own" {
-  compare([:start_from(:slope), :open_link(:slope), :undo, :redo, :reload])
+  compare([:start_from(:slope), :open_link(:menu(:slope)), :undo, :redo, :reload])
 }
