@@ -4,6 +4,7 @@ import ./panels/masthead { Masthead }
 import ./panels/programme { Programme }
 import ./panels/string_list { StringList }
 import ./panels/toolbar { Toolbar }
+import ./rules/chords { concert_in }
 import ./rules/postcard { leads_to, spells }
 import ./rules/presets { preset }
 import ./rules/showing { Showing }
@@ -20,11 +21,16 @@ import ./state/town
 
 with Speaker = Synth {}
 
-// Every note that starts to sound is a note that the village has at that moment.
+// Every note that's sent to the speaker is a note that the village has at that moment.
 claim before Speaker.sound(note, _, _) { is_real_note(town.showing.village, note) }
 
 claim before Speaker.bow(notes, _) {
   every note in notes { is_real_note(town.showing.village, note) }
+}
+
+// What's bowed is the whole of one of the chords that the villagers have chosen, or else nothing.
+claim before Speaker.bow(notes, _) {
+  notes.is_empty() or any chord in concert_in(town.showing.village) { notes == chord.notes() }
 }
 
 // What's kept is the village that's showing, and never one that's just as it came from a link.

@@ -29,6 +29,10 @@ pub fn Time.chord(self, chords: [Chord]) -> Chord? {
   claim if result is some(chord) { chords.has(chord) }
   claim (result is not none) == (self is :concert(_) and not chords.is_empty())
 
+  // The bars take the chords in order, and the last comes home to the first.
+  claim if self is :concert(bar) and 0 <= bar < chords.size { result == chords[bar] }
+  claim if self == :concert(chords.size) { result == chords.first() }
+
   :concert(bar) = self else return none
   if chords.is_empty() { none } else { chords[bar.floor_mod(chords.size)] }
 }

@@ -1,7 +1,7 @@
 // What the player can do to a cell, and how to say beforehand what it would change.
 import ./harmony { note_name }
 import ./strings { Span, notes_of }
-import ./village { Cell, Village }
+import ./village { Cell, Village, changes_only }
 
 pub table Tool | label: Str | hint: Str {
   house        | "House"    | "Pick a spot in the sky to raise a roof there. Level roofs get a string."
@@ -11,6 +11,9 @@ pub table Tool | label: Str | hint: Str {
 }
 
 pub fn Tool.applied_to(self, village: Village, cell: Cell) -> Village {
+  claim changes_only(village, result, cell.column)
+  claim if self == :strum { result == village }
+
   var changed = village
   match self {
     :house => changed.put_roof(cell)
@@ -25,6 +28,13 @@ pub fn Tool.applied_to(self, village: Village, cell: Cell) -> Village {
 pub data Change { gained: List<Span>, lost: List<Span> }
 
 pub fn Change.between(before: Village, after: Village) -> Change {
+  // The preview names every note that would come or go, and no other.
+  claim every note: Span {
+    (was_there, is_there) = (notes_of(before).has(note), notes_of(after).has(note))
+    result.gained.has(note) == (is_there and not was_there)
+      and result.lost.has(note) == (was_there and not is_there)
+  }
+
   (had, has) = (notes_of(before), notes_of(after))
   Change {
     gained: has.filter(note => not had.has(note)),

@@ -104,7 +104,7 @@ pub fn Village.take_down(edit self, cell: Cell) {
 }
 
 // Work on one plot never harms a neighbor, and never moves the hill.
-spec fn changes_only(before: Village, after: Village, column: Column) -> Bool {
+pub spec fn changes_only(before: Village, after: Village, column: Column) -> Bool {
   after.hill == before.hill
     and after.plots[column].ground == before.plots[column].ground
     and every other in 0..columns { other == column or after.plots[other] == before.plots[other] }
