@@ -149,6 +149,7 @@ fn choose_chords(notes: [Span]) -> List<Chord> {
     twins_change_nothing(chord, choices, notes)
   }
 
+  // The chords that are cut come after all those that are kept.
   spec all = triads
   triads.truncate(chords_in_a_concert)
   prove every bass in notes {

@@ -75,10 +75,10 @@ proof fn no_terms_are_lower(a: Length, b: Length, p: Length, q: Length) {
   if a % p == 0 {
     prove a == times * p and b == times * q
     prove a % times == 0 and b % times == 0
-    prove a.gcd(b) % times == 0
+
+    // A common divisor is no larger than the greatest.
     prove times <= a.gcd(b)
   } else {
-    prove p * (b - times * q) == q * (a % p)
     prove 0 < b - times * q < q
     no_terms_are_lower(a, b, a % p, b - times * q)
   }

@@ -39,9 +39,7 @@ pub fn parse(text: Str) -> Village? {
   if digits.size != 2 * columns { return none }
   var village = Village(try Hill.from_name(name))
   for column in 0..columns {
-    invariant name == village.hill.name
     invariant every done in 0..column { spells_plot(digits, done, village.plots[done]) }
-    invariant every bare in column..columns { village.plots[bare].storeys == 0 }
 
     storeys = try digits[2 * column].to_digit(16)
     chimney = try digits[2 * column + 1].to_digit(16)
@@ -67,8 +65,6 @@ pub fn link_to(village: Village, address: Str) -> Text {
   claim leads_to(result, village) and result.cut('#').0 == address.cut('#').0
 
   (page, text) = (address.cut('#').0, write(village))
-  proof cut_is(address, '#')
-  proof cut_join(page, '#', text)
   "{page}#{text}"
 }
 

@@ -39,6 +39,15 @@ pub fn strings_of(village: Village) -> List<Span> {
 
   var found = List<Span>()
   for left in 0..columns {
+    // Each plot so far has given the one string that starts there, if it has one.
+    invariant every string in found {
+      string.left < left and string_from(village, string.left) == string
+    }
+
+    invariant every done in 0..left {
+      if string_from(village, done) is some(string) { found.has(string) }
+    }
+
     if string_from(village, left) is some(string) { found.push(string) }
   }
 
@@ -59,6 +68,16 @@ spec fn hangs_free(village: Village, string: Span) -> Bool {
 
 // Looks to the right from a plot's roof, as far as the first solid thing.
 fn string_from(village: Village, left: Column) -> Span? {
+  claim if result is some(string) {
+    string.left == left and see_each_other(village, string.row, left, string.right)
+  }
+
+  claim every row in 0..rows {
+    every right in left + 1..columns {
+      if see_each_other(village, row, left, right) { result == Span { row, left, right } }
+    }
+  }
+
   plot = village.plots[left]
   if not plot.has_house() { return none }
   row = plot.roof_row()
@@ -130,7 +149,6 @@ pub fn notes_of(village: Village) -> List<Span> {
   strings = strings_of(village)
   var notes = List<Span>()
   for done, string in strings {
-    invariant are_apart(notes)
     invariant every note in notes {
       every later in strings[done..] { not overlap(note, later) }
     }
