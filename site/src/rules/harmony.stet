@@ -100,27 +100,22 @@ pub fn descant(notes: [Span], chord: [Span]) -> List<Span> {
   claim every note in result { can_accompany(note, notes, chord) }
   claim result.size == if notes.any(note => can_accompany(note, notes, chord)) { 6 } else { 0 }
 
-  // It starts on the lowest such note, and comes back down the way that it went up.
-  claim every note in notes {
-    if can_accompany(note, notes, chord) { result[0].length() >= note.length() }
-  }
-
+  // It rises through the lowest four, or all that there are, and comes down the way it went up.
+  spec rising = scale_over(notes, chord)
+  claim every step in 0..min(rising.size, 4) { result[step] == rising[step] }
   claim result.is_empty() or (result[4] == result[2] and result[5] == result[1])
 
-  // It rises through the lowest four, and leaves out no note that's lower than the last of them.
-  claim every note in notes {
-    if can_accompany(note, notes, chord) { result.has(note) or note.length() <= result[3].length() }
-  }
-
-  claim if notes.count(note => can_accompany(note, notes, chord)) >= 4 {
-    every step in 1..4 { result[step - 1].length() >= result[step].length() }
-  }
-
-  scale = notes
-    .filter(note => not chord.has(note) and suits(note, chord))
-    .sorted_by(note => -note.length())
+  scale = scale_over(notes, chord)
   if scale.is_empty() { return [] }
   [0, 1, 2, 3, 2, 1].map(step => scale[step % scale.size])
+}
+
+// All the notes that can accompany the chord, from the lowest up.
+fn scale_over(notes: [Span], chord: [Span]) -> List<Span> {
+  claim is_permutation(result, notes.filter(note => can_accompany(note, notes, chord)))
+  claim every i in 1..result.size { result[i - 1].length() >= result[i].length() }
+
+  notes.filter(note => not chord.has(note) and suits(note, chord)).sorted_by(note => -note.length())
 }
 
 spec fn can_accompany(note: Span, notes: [Span], chord: [Span]) -> Bool {
