@@ -73,6 +73,42 @@ class Interruptions(Listening):
         player.run("studio.release()")
         self.expect_strings(player.record(1), [7])
 
+    def test_a_note_that_waits_for_the_sound_is_dropped_if_its_string_goes(self):
+        player = self.open(10)
+        player.string(7)
+        player.run("studio.hold('suspended')")
+        player.pluck(7)
+        player.wait(0.1)
+        player.string()
+        player.wait(0.2)
+        player.run("studio.release()")
+        self.expect_silence(player.record(1))
+
+    def test_a_note_that_waits_for_the_sound_is_dropped_by_mute(self):
+        player = self.open(10)
+        player.string(7)
+        player.run("studio.hold('suspended')")
+        player.pluck(7)
+        player.wait(0.1)
+        player.click("Mute")
+        player.run("studio.release()")
+        player.wait(0.2)
+        player.click("Listen")
+        self.expect_silence(player.record(1))
+
+    def test_a_concert_resumes_on_the_twin_that_its_player_has_moved_to(self):
+        player = self.open(20)
+        player.string(3)
+        player.click("Call the evening")
+        player.wait(6)
+        player.run("studio.hold('suspended')")
+        player.string(3, start=27)
+        player.wait(1)
+        player.run("studio.release()")
+        resumed = player.record(1)
+        self.expect_strings(resumed, [3])
+        self.assertGreater(resumed().right, 2 * resumed().left)
+
     # A finger that strums before it has ever lifted meets this, since that isn't yet a tap.
     def test_a_real_audio_context_that_was_refused_starts_with_the_next_note_alone(self):
         player = self.open(0)
