@@ -28,6 +28,9 @@ claim before Speaker.bow(notes, _) {
   every note in notes { is_real_note(town.showing.village, note) }
 }
 
+// It's still there when the synthesizer gives it a voice.
+claim before synth.output_for(_, note) { is_real_note(town.showing.village, note) }
+
 // What's bowed is the whole of one of the chords that the villagers have chosen, or else nothing.
 claim before Speaker.bow(notes, _) {
   notes.is_empty() or any chord in concert_in(town.showing.village) { notes == chord.notes() }

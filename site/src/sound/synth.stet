@@ -138,7 +138,7 @@ action unplug(volume: GainNode) {
 }
 
 // A note is heard from its own side of the village.
-fn output_for(mix: Mixer, note: Span) -> StereoPannerNode {
+pub fn output_for(mix: Mixer, note: Span) -> StereoPannerNode {
   across = F64(note.left + note.right) / F64(columns - 1) - 1.0
   place = StereoPannerNode(mix.input.context, pan: 0.8 * across)
   place.connect(mix.input)
