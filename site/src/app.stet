@@ -14,6 +14,7 @@ import ./rules/village { Cell, Hill, Village }
 import ./scene/stage { Stage }
 import ./sound/speaker { Speaker }
 import ./sound/synth { Synth }
+import ./sound/voices
 import ./state/commands { press_key }
 import ./state/evening
 import ./state/sharing
@@ -29,7 +30,15 @@ claim before Speaker.bow(notes, _) {
 }
 
 // It's still there when the synthesizer gives it a voice.
-claim before synth.output_for(_, note) { is_real_note(town.showing.village, note) }
+claim before synth.start_note(_, note, _, _) { is_real_note(town.showing.village, note) }
+
+claim before synth.draw_bows(_, notes, _) {
+  every note in notes { is_real_note(town.showing.village, note) }
+}
+
+claim never uses voices.pluck except [synth.start_note]
+claim never uses voices.hum except [synth.start_note]
+claim never uses voices.bow except [synth.draw_bows]
 
 // What's bowed is the whole of one of the chords that the villagers have chosen, or else nothing.
 claim before Speaker.bow(notes, _) {

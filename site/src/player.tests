@@ -35,10 +35,13 @@ pub fn caption(tab: BrowserTab) -> Text { tab.texts(css(".caption")).join("") }
 
 pub const opening_lengths = "8 20 6 18 3 16 15 3 9 5"
 
+// The browser never holds this speaker back, so it's always ready and never starts again.
 pub data Silence {}
 
 pub Silence is Speaker {
   fn switch(self, _is_on: Bool) {}
+  fn wait_for_sound(self) -> Speaker.wait_for_sound { :ready }
+  fn next_start(self) -> Speaker.next_start { :canceled }
   fn sound(self, _note: Span, _touch: Touch, _strength: F64) {}
   fn bow(self, _notes: [Span], _time: Duration) {}
   fn whoosh(self, _time: Duration, _strength: F64) {}

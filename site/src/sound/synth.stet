@@ -9,7 +9,7 @@ import ./waveforms
 const echo_seconds = 3
 
 // Sound takes a moment to start, so a note waits for it. After this long the note is dropped, or it
-// would be heard late, when its string may have gone.
+// would be heard out of time.
 const longest_wait = 500ms
 
 type Device { context: AudioContext, echo: AudioBuffer, noise: AudioBuffer }
@@ -30,17 +30,30 @@ pub data Synth {}
 
 pub Synth is Speaker {
   fn switch(self, is_on: Bool) { switch_to(is_on) }
-  fn sound(self, note: Span, touch: Touch, strength: F64) { start_note(note, touch, strength) }
-  fn bow(self, notes: [Span], time: Duration) { hold_chord(notes, seconds_in(time)) }
+
+  fn wait_for_sound(self) -> Speaker.wait_for_sound {
+    if await mixer_soon() is none { :silent } else { :ready }
+  }
+
+  fn next_start(self) -> Speaker.next_start {
+    await next_mixer()
+    :started
+  }
+
+  fn sound(self, note: Span, touch: Touch, strength: F64) {
+    if synth.mixer is some(mix) { start_note(mix, note, touch, strength) }
+  }
+
+  fn bow(self, notes: [Span], time: Duration) {
+    if synth.mixer is some(mix) { draw_bows(mix, notes, seconds_in(time)) } else { resume() }
+  }
+
   fn whoosh(self, time: Duration, strength: F64) { start_whoosh(seconds_in(time), strength) }
 }
 
 fn seconds_in(time: Duration) -> F64 { F64(time.ms()) / 1000.0 }
 
-action start_note(note: Span, touch: Touch, strength: F64) {
-  overlap if running
-
-  mix = await mixer_soon() else return
+fn start_note(mix: Mixer, note: Span, touch: Touch, strength: F64) {
   output = output_for(mix, note)
   match touch {
     :plucked => voices.pluck(output, pluck_of(note.length()), strength)
@@ -52,23 +65,12 @@ action start_note(note: Span, touch: Touch, strength: F64) {
   }
 }
 
-// A chord can't be late, since the next one replaces it. So it's struck whenever the sound starts.
-action hold_chord(notes: List<Span>, seconds: F64) {
-  restart if running
-
+fn draw_bows(mix: Mixer, notes: [Span], seconds: F64) {
   for bow in @bows {
     bow.gain.set_target_at_time(0, bow.context.current_time, 0.2)
   }
 
   @bows.clear()
-  loop {
-    if @mixer is some(mix) { draw_bows(mix, notes, seconds) } else { resume() }
-    had_mixer = @mixer is not none
-    await until (@mixer is not none) != had_mixer
-  }
-}
-
-fn draw_bows(mix: Mixer, notes: [Span], seconds: F64) {
   for note in notes {
     bow = GainNode(mix.input.context)
     bow.connect(output_for(mix, note))
@@ -84,19 +86,28 @@ action start_whoosh(seconds: F64, strength: F64) {
   voices.whoosh(mix.input, mix.noise, seconds, strength)
 }
 
+// Mute ends the wait, so that nothing from before it is heard afterward.
 fn mixer_soon() -> Mixer? {
   if @mixer is none {
     resume()
-    await race(() => { await until @mixer is not none }, () => await sleep(longest_wait))
+    await race(
+      () => { await until @mixer is not none or not @is_switched_on },
+      () => await sleep(longest_wait),
+    )
   }
 
   @mixer
 }
 
+fn next_mixer() {
+  await until @mixer is none
+  await until @mixer is not none
+}
+
 fn switch_to(is_on: Bool) {
   @is_switched_on = is_on
   if @device is none and window.supports("AudioContext") { @device = new_device() }
-  if is_on { resume() } else { hold_chord.stop() }
+  if is_on { resume() }
   update_mixer()
 }
 
@@ -138,7 +149,7 @@ action unplug(volume: GainNode) {
 }
 
 // A note is heard from its own side of the village.
-pub fn output_for(mix: Mixer, note: Span) -> StereoPannerNode {
+fn output_for(mix: Mixer, note: Span) -> StereoPannerNode {
   across = F64(note.left + note.right) / F64(columns - 1) - 1.0
   place = StereoPannerNode(mix.input.context, pan: 0.8 * across)
   place.connect(mix.input)

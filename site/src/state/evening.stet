@@ -34,7 +34,11 @@ task draw_bows {
   run while ringing.is_audible
   restart on @time, @bowed_lengths
 
-  Speaker.bow(@bowed, length_of(@time))
+  // After a silence, the residents strike the chord that they're on.
+  loop {
+    Speaker.bow(@bowed, length_of(@time))
+    if await Speaker.next_start() is not :started { return }
+  }
 }
 
 task accompany {

@@ -68,13 +68,21 @@ pub action ring(note: Span, touch: Touch, strength: F64, answers: Length?) {
   id = @next_id
   @next_id += 1
   is_doubled = touch == :hummed and is_humming(note.length())
-  if @is_audible and not is_doubled { Speaker.sound(note, touch, strength) }
+  if @is_audible and not is_doubled { sound_when_ready(note, touch, strength) }
   @rings[note] = Ring { id, strength, answers }
 
   await sleep(swell_time)
   if edit @rings.get(note) is some(current) and current.id == id { current.is_swelling = false }
   await sleep(ring_time - swell_time)
   @rings.retain((_, other) => other.id != id)
+}
+
+action sound_when_ready(note: Span, touch: Touch, strength: F64) {
+  overlap if running
+
+  if await Speaker.wait_for_sound() is :ready and town.notes.has(note) {
+    Speaker.sound(note, touch, strength)
+  }
 }
 
 // Notes of one length sound alike, so one voice does for all those that answer together.
