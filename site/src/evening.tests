@@ -50,6 +50,21 @@ test "the chord changes at once if its strings are taken down" {
   expect chords_heard() == ["", "18 9 6", "20 15 5"]
 }
 
+test "a concert that loses most of its chords still ends on the first" {
+  tab = open_calm()
+  tab.click("Call the evening")
+  wait(36s)
+
+  // This is the sixth bar, and the village that's left has three chords.
+  var village = preset(:saddle)
+  for (column, row) in [(1, 12), (6, 9), (24, 7)] { village.take_down(Cell { column, row }) }
+  tab.visit("/#{postcard.write(village)}")
+  expect tab.texts(css(".chord")) == ["6:3:2 A2 A3 E4", "3:2:1 A3 E4 E5", "6:5:3 E4 G4 E5"]
+  wait(6s)
+  expect caption(tab) == "The residents climb down to bed."
+  expect chords_heard()[6..] == ["8 6 3", "18 9 6", ""]
+}
+
 test "the tune leaves out a note that has gone, and the chord carries on" {
   set_time_limit(120s)
   (tool, column, row, standing, plucked) = each(
