@@ -33,6 +33,9 @@ pub fn Time.chord(self, chords: [Chord]) -> Chord? {
   claim if self is :concert(bar) and 0 <= bar < chords.size { result == chords[bar] }
   claim if self == :concert(chords.size) { result == chords.first() }
 
+  // A concert never stops away from home, even if chords have been taken down since it began.
+  claim if self is :concert(_) and @next(chords.size) == :night { result == chords.first() }
+
   :concert(bar) = self else return none
   if chords.is_empty() { none } else { chords[bar.floor_mod(chords.size)] }
 }
