@@ -37,5 +37,5 @@ pub fn Time.chord(self, chords: [Chord]) -> Chord? {
   claim if self is :concert(_) and @next(chords.size) == :night { result == chords.first() }
 
   :concert(bar) = self else return none
-  if chords.is_empty() { none } else { chords[bar.floor_mod(chords.size)] }
+  if 0 <= bar < chords.size { chords[bar] } else { chords.first() }
 }
