@@ -50,6 +50,17 @@ test "a finger strums while it's down, and not between two touches" {
   expect heard(:plucked) == [20, 18, 5]
 }
 
+test "two fingers don't pluck the strings that lie between them" {
+  tab = open_calm()
+  tab.tap("Strum")
+  tab.finger_down(css("#village"), 700.0, 100.0, finger: 1)
+  tab.finger_down(css("#village"), 700.0, 520.0, finger: 2)
+  tab.finger_move(css("#village"), 700.0, 180.0, finger: 1)
+  tab.finger_move(css("#village"), 700.0, 400.0, finger: 2)
+  wait(1s)
+  expect heard(:plucked) == [20, 5]
+}
+
 test "the keyboard plucks the note that it's aimed at" {
   tab = open_calm()
   tab.click("Strum")
