@@ -1,5 +1,8 @@
+import random
 import test_tabs { css, open_tab, wait }
 import ./player { Silence, aim, caption, click_cell, heard, open_calm }
+import ./rules/presets { preset }
+import ./rules/strings { notes_of }
 import ./sound/speaker { Speaker }
 
 with test_tabs, Speaker = Silence {}
@@ -59,6 +62,46 @@ test "two fingers don't pluck the strings that lie between them" {
   tab.finger_move(css("#village"), 700.0, 400.0, finger: 2)
   wait(1s)
   expect heard(:plucked) == [20, 5]
+}
+
+// A finger that's just to the right of a plot's middle, and halfway between a row and the one
+// below.
+type Finger { column: Int, row: Int }
+
+fn Finger.x(self) -> F64 { F64(60 + 40 * @column) }
+fn Finger.y(self) -> F64 { F64(609 - 36 * @row) }
+
+test "each finger plucks just what it crosses, whatever the others do" {
+  set_time_limit(120s)
+  var rng = random.new(each(0..3)), fingers = Map<Int, Finger>(), expected = List<Int>()
+  tab = open_calm()
+  tab.tap("Strum")
+  for _ in 0..20 {
+    (id, row) = (1 + rng.below(3), 2 + rng.below(12))
+    from = fingers.get(id) else {
+      fingers[id] = Finger { column: 5 + rng.below(20), row }
+      tab.finger_down(css("#village"), fingers[id].x(), fingers[id].y(), finger: id)
+      continue
+    }
+
+    if rng.below(4) == 0 {
+      tab.finger_up(finger: id)
+      _ = fingers.swap_remove(id)
+      continue
+    }
+
+    for note in notes_of(preset(:saddle)) {
+      if note.left <= from.column < note.right and (from.row <= note.row) != (row <= note.row) {
+        expected.push(note.length())
+      }
+    }
+
+    fingers[id].row = row
+    tab.finger_move(css("#village"), fingers[id].x(), fingers[id].y(), finger: id)
+  }
+
+  wait(1s)
+  expect not expected.is_empty() and heard(:plucked).sorted() == expected.sorted()
 }
 
 test "the keyboard plucks the note that it's aimed at" {
