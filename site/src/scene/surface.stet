@@ -7,7 +7,9 @@ import ./strumming { crossed, touched }
 
 // The pointer that's held down. The tool is used when it lifts, so a drag can adjust the aim.
 var pressed: Int? = none
-var last_point: Point? = none
+
+// Where each pointer last was, since several fingers can strum at once.
+var last_points = Map<Int, Point>()
 
 pub view Surface(children: view()) {
   <svg
@@ -20,8 +22,8 @@ pub view Surface(children: view()) {
     on.pointerdown={press(event)}
     on.pointermove={move(event)}
     on.pointerup={lift(event)}
-    on.pointercancel={let_go()}
-    on.pointerleave={let_go()}
+    on.pointercancel={leave(event)}
+    on.pointerleave={leave(event)}
     on.blur={let_go()}
     on.keydown={press_key(event)}
   >
@@ -37,7 +39,7 @@ fn point_of(event: PointerEvent) -> Point {
 fn press(event: PointerEvent) {
   if event.button != 0 { return }
   @pressed = event.id
-  @last_point = none
+  _ = @last_points.swap_remove(event.id)
   if hand.tool == :strum { ringing.strum(touched(town.notes, point_of(event))) }
   move(event)
 }
@@ -45,12 +47,12 @@ fn press(event: PointerEvent) {
 fn move(event: PointerEvent) {
   point = point_of(event)
   hand.aim_at(if hand.tool == :strum { none } else { point.cell() })
-  if hand.tool == :strum and @last_point is some(from) {
+  if hand.tool == :strum and @last_points.get(event.id) is some(from) {
     notes = crossed(town.notes, from, point)
     if not notes.is_empty() { ringing.strum(notes) }
   }
 
-  @last_point = point
+  @last_points[event.id] = point
 }
 
 fn lift(event: PointerEvent) {
@@ -61,9 +63,13 @@ fn lift(event: PointerEvent) {
   hand.use_tool()
 }
 
+fn leave(event: PointerEvent) {
+  _ = @last_points.swap_remove(event.id)
+  let_go()
+}
+
 fn let_go() {
   @pressed = none
-  @last_point = none
   hand.aim_at(none)
 }
 
