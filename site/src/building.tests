@@ -99,3 +99,22 @@ test "the keyboard can build, and its aim stops at the edge" {
   tab.press("enter")
   expect lengths(tab) == ""
 }
+
+// These are a phone, and a laptop's window at twice its usual zoom.
+test "the keyboard's aim stays in sight in a window that's smaller than the village" {
+  set_time_limit(120s)
+  (width, height) = each((390, 800), (640, 400))
+  tab = open_tab("/")
+  tab.resize(width, height)
+  tab.focus(css("#village"))
+  for (key, presses) in [("right", 16), ("down", 7), ("left", 30), ("up", 14)] {
+    for _ in 0..presses {
+      tab.press(key)
+      box = tab.bounding_box(css(".aim"))
+      (x, y) = (box.x + box.width / 2.0, box.y + box.height / 2.0)
+      expect 0.0 < x < F64(width) and 0.0 < y < F64(height)
+    }
+  }
+
+  expect caption(tab) == "Plot 1, height 14. No string changes."
+}
