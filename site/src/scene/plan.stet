@@ -11,6 +11,7 @@ pub view Plan(cell: Cell) {
   <g class="plan">
     <rect class="level" y={@top} width={width} height={row_height} rx="8"/>
     <rect
+      id="aim"
       class="aim"
       x={plot_x(cell.column) - plot_width / 2}
       y={@top}

@@ -76,14 +76,23 @@ fn let_go() {
 fn press_key(event: KeyEvent) {
   if event.alt or event.ctrl or event.meta { return }
   match event.key {
-    "ArrowLeft" => hand.move_aim(-1, 0)
-    "ArrowRight" => hand.move_aim(1, 0)
-    "ArrowUp" => hand.move_aim(0, 1)
-    "ArrowDown" => hand.move_aim(0, -1)
+    "ArrowLeft" => move_aim(-1, 0)
+    "ArrowRight" => move_aim(1, 0)
+    "ArrowUp" => move_aim(0, 1)
+    "ArrowDown" => move_aim(0, -1)
     "Enter" | " " => hand.use_tool()
     "Escape" => let_go()
     else => return
   }
 
   event.prevent_default()
+}
+
+// A small window shows only part of the village, and here the arrow keys don't scroll by themselves.
+action move_aim(across: Int, up: Int) {
+  restart if running
+
+  hand.move_aim(across, up)
+  await next_draw()
+  Window.scroll_into_view("aim")
 }
