@@ -1,5 +1,5 @@
 import test_tabs { BrowserTab, css, open_blank_tab, open_tab, wait }
-import ./player { Silence, caption, choose, click_cell, lengths, opening_lengths }
+import ./player { Silence, caption, choose, click_cell, lengths, notice, opening_lengths }
 import ./sound/speaker { Speaker }
 
 with test_tabs, Speaker = Silence {}
@@ -49,6 +49,15 @@ test "a copied link opens the same village for a friend" {
   expect copied.starts_with("http")
   friend = open_tab("/#{copied.cut('#').1 else ""}", browser: "friend")
   expect lengths(friend) == knoll_lengths
+}
+
+test "a link to the player's own village doesn't call it a shared one" {
+  tab = open_link_over_knoll()
+  expect notice(tab).starts_with("This is a shared village.")
+  click_cell(tab, 5, 2)
+  choose(tab, "Copy a link to this village")
+  tab.visit("/#{(tab.copied() else "").cut('#').1 else ""}")
+  expect notice(tab).starts_with("That link holds your own village.") and lengths(tab) == "3 2"
 }
 
 test "opening a link doesn't cost the player their own village" {

@@ -33,6 +33,9 @@ pub fn lengths(tab: BrowserTab, selector: Str = ".note:not(.planned)") -> Text {
 
 pub fn caption(tab: BrowserTab) -> Text { tab.texts(css(".caption")).join("") }
 
+// The newest toast.
+pub fn notice(tab: BrowserTab) -> Text { tab.texts(css("[data-kind]")).first() else "" }
+
 pub const opening_lengths = "8 20 6 18 3 16 15 3 9 5"
 
 // The browser never holds this speaker back, so it's always ready and never starts again.
