@@ -1,7 +1,7 @@
 // Compares what the page shows and keeps with a plain list of the villages that it has shown.
 import random
 import test_tabs { BrowserTab, css, open_blank_tab, open_tab, wait }
-import ./player { Silence, choose, lengths }
+import ./player { Silence, choose, lengths, notice }
 import ./rules/postcard
 import ./rules/presets { preset, village_name }
 import ./rules/sketch { crowded }
@@ -120,6 +120,9 @@ fn compare(steps: [Step]) {
     expect lengths(tab) == notes_of(model.shown()).map(note => "{note.length()}").join(" ")
     expect tab.count(css(".house")) == model.shown().plots.count(plot => plot.storeys > 0)
     expect tab.stored(:local, "village") == as_stored(model.kept)
+    if step is :open_link(_) {
+      expect notice(tab).contains("shared village") != model.trail[model.at].is_mine
+    }
   }
 }
 
