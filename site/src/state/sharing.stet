@@ -26,10 +26,14 @@ task open_link {
   if router.fragment().is_empty() { return }
   if postcard.parse(router.fragment()) is some(village) {
     town.visit(village)
-    toasts.show(
-      "This is a shared village. Building here replaces yours, and Undo goes back.",
-      duration: 10s,
-    )
+    if town.showing.is_shared {
+      toasts.show(
+        "This is a shared village. Building here replaces yours, and Undo goes back.",
+        duration: 10s,
+      )
+    } else {
+      toasts.show("That link holds your own village.")
+    }
   } else {
     toasts.show("That link doesn’t hold a village.", kind: :error)
   }
