@@ -4,6 +4,7 @@ import ./panels/masthead { Masthead }
 import ./panels/programme { Programme }
 import ./panels/string_list { StringList }
 import ./panels/toolbar { Toolbar }
+import ./panels/village_menu { VillageMenu }
 import ./rules/chords { concert_in }
 import ./rules/postcard { leads_to, spells }
 import ./rules/presets { preset }
@@ -12,11 +13,13 @@ import ./rules/strings { is_real_note }
 import ./rules/tools { Tool }
 import ./rules/village { Cell, Hill, Village }
 import ./scene/stage { Stage }
+import ./scene/surface
 import ./sound/speaker { Speaker }
 import ./sound/synth { Synth }
 import ./sound/voices
 import ./state/commands { press_key }
 import ./state/evening
+import ./state/hand
 import ./state/sharing
 import ./state/town
 
@@ -62,6 +65,10 @@ claim before town.change_to(next) {
       any cell: Cell { next == tool.applied_to(town.showing.village, cell) }
     })
 }
+
+// Only the menu, or a press on the village, does that. A hover, a timer or a link never does.
+claim never uses town.change_to except [hand.use_tool, VillageMenu]
+claim never uses hand.use_tool except [surface.lift, surface.press_key]
 
 // A copied link holds the village that's showing.
 claim before sharing.copy_to_clipboard(link) { leads_to(link, town.showing.village) }

@@ -5,7 +5,11 @@ import ./village { Village }
 // A village is shared while it's just as it came from a link.
 pub type Showing { pub readonly village: Village, pub readonly is_shared: Bool }
 
-pub fn Showing.own(village: Village) -> Showing { Showing { village, is_shared: false } }
+pub fn Showing.own(village: Village) -> Showing {
+  claim not result.is_shared and result.village == village
+
+  Showing { village, is_shared: false }
+}
 
 pub fn Showing.shared(village: Village) -> Showing {
   claim result.is_shared and result.village == village

@@ -88,7 +88,7 @@ fn press_key(event: KeyEvent) {
   event.prevent_default()
 }
 
-// A small window shows only part of the village, and here the arrow keys don't scroll by themselves.
+// A small window shows only part of the village, so it scrolls to keep up with the aim.
 action move_aim(across: Int, up: Int) {
   restart if running
 

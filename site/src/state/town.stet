@@ -15,6 +15,9 @@ pub live village = @showing.village
 pub live notes = notes_of(@village)
 
 pub fn change_to(next: Village) {
+  // The village that it replaces, which may be a shared one, isn't marked too.
+  claim before Showing.own(marked) { marked == next }
+
   visit(next)
   @showing = Showing.own(next)
   save()
@@ -36,6 +39,8 @@ pub fn step_forward() {
 }
 
 fn load() -> Showing {
+  claim postcard.spells(@saved.value, result.village) or result.village == preset(:saddle)
+
   Showing.own(postcard.parse(@saved.value) else preset(:saddle))
 }
 
