@@ -95,6 +95,11 @@ pub fn Village.take_down(edit self, cell: Cell) {
   claim @at(cell.column, cell.row) is :air | :earth
   claim changes_only(old self, self, cell.column)
 
+  // A house goes only if it's picked, and a miss takes nothing down.
+  spec before = old @plots[cell.column]
+  claim if before.at(cell.row) == :chimney { @plots[cell.column].storeys == before.storeys }
+  claim if before.at(cell.row) is :air | :earth { identical(self, old self) }
+
   plot = @plots[cell.column]
   match plot.at(cell.row) {
     :chimney => @plots[cell.column] = Plot { ..plot, chimney: 0 }
