@@ -32,7 +32,7 @@ claim before Speaker.bow(notes, _) {
   every note in notes { is_real_note(town.showing.village, note) }
 }
 
-// It's still there when the synthesizer gives it a voice.
+// Each is still there when the synthesizer gives it a voice, which happens only in these places.
 claim before synth.start_note(_, note, _, _) { is_real_note(town.showing.village, note) }
 
 claim before synth.draw_bows(_, notes, _) {

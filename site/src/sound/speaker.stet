@@ -13,6 +13,7 @@ pub port Speaker {
 
   // Waits until the sound next starts to get out, after a silence.
   next_start() within forever -> started
+
   sound(note: Span, touch: Touch, strength: F64)
 
   // Lifts any bows that are playing, and bows these notes in their place.
