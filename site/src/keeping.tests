@@ -1,13 +1,14 @@
 import test_tabs { BrowserTab, css, open_blank_tab, open_tab, wait }
-import ./player { Silence, caption, choose, click_cell, lengths, notice, opening_lengths }
+import ./player {
+  Silence, caption, choose, click_cell, lengths, link, notice, open_six, opening_lengths,
+}
 import ./sound/speaker { Speaker }
 
 with test_tabs, Speaker = Silence {}
 
 const knoll_lengths = "10 18 8 4 15 6 7 4 5"
 
-// Two cottages that stand three plots apart, and two that stand five apart.
-const link = "/#slope-10000010" + "00".repeat(27)
+// Two cottages that stand five plots apart.
 const second_link = "/#slope-100000000010" + "00".repeat(25)
 
 // The player's own village is Bellwether Knoll, and they've just opened the link.
@@ -104,6 +105,19 @@ test "undoing a build on a shared village, and then its link, gives the player t
   expect lengths(tab) == knoll_lengths
   tab.reload()
   expect lengths(tab) == knoll_lengths
+}
+
+test "undoing a stray tap on a shared village keeps the player's own again" {
+  tab = open_six()
+  tab.visit(link)
+  click_cell(tab, 5, 2)
+  expect lengths(tab) == "3 2"
+  tab.click("Undo")
+  expect lengths(tab) == "3"
+  is_redone = each(false, true)
+  if is_redone { tab.click("Redo") }
+  tab.reload()
+  expect lengths(tab) == if is_redone { "3 2" } else { "6" }
 }
 
 test "a broken link and a broken save leave the opening village" {

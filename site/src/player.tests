@@ -1,6 +1,7 @@
 // Helpers that use the page as a person would.
 import test_tabs { BrowserTab, css, open_tab }
 import ./rules/strings { Span }
+import ./rules/village { Hill }
 import ./sound/speaker { Speaker, Touch }
 
 // With no wind, nothing sounds but what the test plays.
@@ -25,6 +26,22 @@ pub fn choose(tab: BrowserTab, item: Str) {
   tab.click("Villages")
   tab.click(item)
 }
+
+// Starts on a bare hill, and raises a roof in row 9 of each of these columns.
+pub fn build_on(tab: BrowserTab, hill: Hill, columns: [Int]) {
+  choose(tab, "Start on a bare {hill.name}")
+  for column in columns { click_cell(tab, column, 9) }
+}
+
+// The player has built a knoll with two houses, whose one note has a length of 6.
+pub fn open_six() -> BrowserTab {
+  tab = open_tab("/")
+  build_on(tab, :knoll, [0, 6])
+  tab
+}
+
+// Two cottages that stand three plots apart.
+pub const link = "/#slope-10000010" + "00".repeat(27)
 
 // The lengths that are written on the notes that match, as in "8 20".
 pub fn lengths(tab: BrowserTab, selector: Str = ".note:not(.planned)") -> Text {
