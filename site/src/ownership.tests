@@ -33,14 +33,15 @@ type Step =
 // This is where the first press of an arrow key aims.
 const middle = Cell { column: 15, row: 7 }
 
-type Seen { village: Village, is_mine: Bool }
+// A village from a link remembers the one that was the player's own when that link was opened.
+type Seen { village: Village, opened_over: Village? = none }
 type Model { kept: Village, trail: List<Seen>, at: Int = 0 }
 
-fn Model.new(kept: Village) -> Model {
-  Model { kept, trail: [Seen { village: kept, is_mine: true }] }
-}
+fn Model.new(kept: Village) -> Model { Model { kept, trail: [Seen { village: kept }] } }
 
 fn Model.shown(self) -> Village { @trail[@at].village }
+
+fn Model.is_shared(self) -> Bool { @trail[@at].opened_over is not none }
 
 fn Model.find(self, source: Source) -> Village {
   match source {
@@ -55,12 +56,12 @@ fn Model.show(edit self, village: Village) {
   if village == @shown() { return }
   @at += 1
   @trail.truncate(@at)
-  @trail.push(Seen { village, is_mine: false })
+  @trail.push(Seen { village, opened_over: @kept })
 }
 
 fn Model.make_mine(edit self, village: Village) {
   @show(village)
-  @trail[@at].is_mine = true
+  @trail[@at].opened_over = none
 }
 
 fn Model.follow(edit self, step: Step) {
@@ -79,7 +80,7 @@ fn Model.follow(edit self, step: Step) {
     :other_tab(source) => if @find(source) != @kept { self = Model(@find(source)) }
   }
 
-  if @trail[@at].is_mine { @kept = @shown() }
+  @kept = @trail[@at].opened_over else @shown()
 }
 
 fn as_stored(village: Village) -> Text { "\"{postcard.write(village)}\"" }
@@ -121,7 +122,7 @@ fn compare(steps: [Step]) {
     expect tab.count(css(".house")) == model.shown().plots.count(plot => plot.storeys > 0)
     expect tab.stored(:local, "village") == as_stored(model.kept)
     if step is :open_link(_) {
-      expect notice(tab).contains("shared village") != model.trail[model.at].is_mine
+      expect notice(tab).contains("shared village") == model.is_shared()
     }
   }
 }
@@ -131,7 +132,9 @@ type Steps = List<Step> where it.size <= 8
 // Going back and forth at the end lands on the latest villages from both sides.
 const back_and_forth: List<Step> = [:undo, :undo, :undo, :redo, :redo, :redo]
 
-test "the kept village is always the last of the player's own that was shown" (steps: Steps) {
+test "the kept village is the one that's showing, or the one that its link was opened over" (
+  steps: Steps,
+) {
   set_time_limit(120s)
   compare(steps + back_and_forth)
 }
