@@ -48,10 +48,8 @@ claim before Speaker.bow(notes, _) {
   notes.is_empty() or any chord in concert_in(town.showing.village) { notes == chord.notes() }
 }
 
-// What's kept is the village that's showing, and never one that's just as it came from a link.
-claim before town.store(text) {
-  not town.showing.is_shared and spells(text, town.showing.village)
-}
+// What's kept is the player's own village, even while a shared one is showing.
+claim before town.store(text) { spells(text, town.showing.mine) }
 
 claim never uses Storage.set except [town.store]
 

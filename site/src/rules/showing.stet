@@ -2,17 +2,23 @@
 // what Undo brings back is still marked as it was when it was shown.
 import ./village { Village }
 
-// A village is shared while it's just as it came from a link.
-pub type Showing { pub readonly village: Village, pub readonly is_shared: Bool }
+// A village is shared while it's just as it came from a link. `mine` is the player's own village,
+// which is the one to keep while this shows.
+pub type Showing {
+  pub readonly village: Village,
+  pub readonly is_shared: Bool,
+  pub readonly mine: Village,
+}
+  claim @is_shared or @mine == @village
 
 pub fn Showing.own(village: Village) -> Showing {
   claim not result.is_shared and result.village == village
 
-  Showing { village, is_shared: false }
+  Showing { village, is_shared: false, mine: village }
 }
 
-pub fn Showing.shared(village: Village) -> Showing {
-  claim result.is_shared and result.village == village
+pub fn Showing.shared(village: Village, over: Showing) -> Showing {
+  claim result.is_shared and result.village == village and result.mine == over.mine
 
-  Showing { village, is_shared: true }
+  Showing { village, is_shared: true, mine: over.mine }
 }

@@ -27,7 +27,7 @@ pub fn change_to(next: Village) {
 pub fn visit(next: Village) {
   if next == @village { return }
   @history.record(@showing)
-  @showing = Showing.shared(next)
+  @showing = Showing.shared(next, @showing)
 }
 
 pub fn step_back() {
@@ -44,9 +44,7 @@ fn load() -> Showing {
   Showing.own(postcard.parse(@saved.value) else preset(:saddle))
 }
 
-fn save() {
-  if not @showing.is_shared { store(postcard.write(@showing.village)) }
-}
+fn save() { store(postcard.write(@showing.mine)) }
 
 // This is the only way to storage, so that app.stet can claim what goes there.
 fn store(text: Text) { @saved.set(text) }
