@@ -120,6 +120,19 @@ test "undoing a stray tap on a shared village keeps the player's own again" {
   expect lengths(tab) == if is_redone { "3 2" } else { "6" }
 }
 
+test "a shared village stays in view while the player builds their own in another tab" {
+  tab = open_six()
+  other = open_tab(link)
+  click_cell(tab, 10, 9)
+  expect lengths(tab) == "6 4" and lengths(other) == "3"
+  other.click("Undo")
+  expect lengths(other) == "6 4" and other.is_disabled("Undo")
+  other.click("Redo")
+  expect lengths(other) == "3" and other.is_disabled("Redo")
+  click_cell(other, 5, 2)
+  expect lengths(tab) == "3 2" and lengths(other) == "3 2"
+}
+
 test "a broken link and a broken save leave the opening village" {
   tab = open_blank_tab()
   tab.store(:local, "village", each("\{", `"knoll-ff"`))
