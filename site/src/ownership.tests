@@ -64,6 +64,16 @@ fn Model.make_mine(edit self, village: Village) {
   @trail[@at].opened_over = none
 }
 
+// Another tab has kept this village. A shared one stays in view, one step after it.
+fn Model.hear_of(edit self, kept: Village) {
+  self = if @is_shared() {
+    trail: List<Seen> = [Seen { village: kept }, Seen { village: @shown(), opened_over: kept }]
+    Model { kept, trail, at: 1 }
+  } else {
+    Model(kept)
+  }
+}
+
 fn Model.follow(edit self, step: Step) {
   match step {
     :open_link(source) => @show(@find(source))
@@ -77,7 +87,7 @@ fn Model.follow(edit self, step: Step) {
     :redo => @at = min(@at + 1, @trail.size - 1)
     :listen | :open_broken_link | :copy_link => {}
     :reload => self = Model(@kept)
-    :other_tab(source) => if @find(source) != @kept { self = Model(@find(source)) }
+    :other_tab(source) => if @find(source) != @kept { @hear_of(@find(source)) }
   }
 
   @kept = @trail[@at].opened_over else @shown()
@@ -121,6 +131,8 @@ fn compare(steps: [Step]) {
     expect lengths(tab) == notes_of(model.shown()).map(note => "{note.length()}").join(" ")
     expect tab.count(css(".house")) == model.shown().plots.count(plot => plot.storeys > 0)
     expect tab.stored(:local, "village") == as_stored(model.kept)
+    expect tab.is_disabled("Undo") == (model.at == 0)
+    expect tab.is_disabled("Redo") == (model.at == model.trail.size - 1)
     if step is :open_link(_) {
       expect notice(tab).contains("shared village") == model.is_shared()
     }
@@ -180,4 +192,8 @@ test "starting from the village that a link is showing makes it the player's own
 
 test "a link to the player's own village, while it's showing, leaves it their own" {
   compare([:start_from(:slope), :open_link(:menu(:slope)), :undo, :redo, :reload])
+}
+
+test "a shared village stays a shared one when another tab keeps the same village" {
+  compare([:open_link(:menu(:slope)), :other_tab(:menu(:slope)), :other_tab(:menu(:saddle)), :undo])
 }
