@@ -25,7 +25,10 @@ pub fn change_to(next: Village) {
 
 // Shows a village without saving it over the player's own.
 pub fn visit(next: Village) {
-  if next == @village { return }
+  if next != @village { step_to_shared(next) }
+}
+
+fn step_to_shared(next: Village) {
   @history.record(@showing)
   @showing = Showing.shared(next, @showing)
 }
@@ -49,8 +52,10 @@ fn save() { store(postcard.write(@showing.mine)) }
 // This is the only way to storage, so that app.stet can claim what goes there.
 fn store(text: Text) { @saved.set(text) }
 
-// The history goes, or Undo would erase the other tab's work.
+// The history goes, or Undo would erase the other tab's work. A shared village stays in view.
 fn follow_other_tab() {
+  before = @showing
   @showing = load()
   @history.clear()
+  if before.is_shared { step_to_shared(before.village) }
 }
