@@ -120,13 +120,51 @@ fn perform(tab: BrowserTab, step: Step, model: Model) {
   }
 }
 
+// What a reload would find.
+type Stored { kept: Village, earlier: List<Village> }
+
+fn Stored.new(tab: BrowserTab) -> Stored {
+  kept = postcard.parse((tab.stored(:local, "village") else "").replace("\"", ""))
+  Stored {
+    kept: kept else panic("no village is kept"),
+    earlier: (tab.stored(:local, "earlier") else "").lines().filter_map(postcard.parse),
+  }
+}
+
+fn is_from_menu(village: Village) -> Bool {
+  village == preset(village.hill) or village == Village(village.hill)
+}
+
+// These are the only ways to lose a village that the player built, whatever the model says. Another
+// tab answers for its own writes. `pushed_off` gathers those that a full list has dropped.
+fn expect_no_loss(
+  before: Stored,
+  after: Stored,
+  step: Step,
+  was_shared: Bool,
+  edit pushed_off: List<Village>,
+) {
+  dropped = before.earlier.filter(village => not after.earlier.has(village))
+  expect dropped.is_empty() or (dropped.size == 1 and after.earlier.size == 8)
+  pushed_off.extend(dropped)
+
+  if after.kept == before.kept or after.earlier.has(before.kept) { return }
+  is_tool_work = Tool.all.any(tool => tool.applied_to(before.kept, middle) == after.kept)
+  expect is_from_menu(before.kept)
+    or step is :undo | :other_tab(_)
+    or (step is :use(_) | :redo and is_tool_work and not was_shared)
+    or (step is :redo and pushed_off.has(before.kept))
+}
+
 fn compare(steps: [Step]) {
-  var model = Model(preset(:knoll))
+  var model = Model(preset(:knoll)), pushed_off = List<Village>()
   tab = open_blank_tab()
   tab.store(:local, "village", as_stored(model.kept))
   tab.visit("/")
   for step in steps {
+    before = Stored(tab)
     perform(tab, step, model)
+    expect_no_loss(before, Stored(tab), step, model.is_shared(), edit pushed_off)
     model.follow(step)
     expect lengths(tab) == notes_of(model.shown()).map(note => "{note.length()}").join(" ")
     expect tab.count(css(".house")) == model.shown().plots.count(plot => plot.storeys > 0)
