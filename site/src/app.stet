@@ -17,6 +17,7 @@ import ./scene/surface
 import ./sound/speaker { Speaker }
 import ./sound/synth { Synth }
 import ./sound/voices
+import ./state/aside
 import ./state/commands { press_key }
 import ./state/evening
 import ./state/hand
@@ -51,21 +52,38 @@ claim before Speaker.bow(notes, _) {
 // What's kept is the player's own village, even while a shared one is showing.
 claim before town.store(text) { spells(text, town.showing.mine) }
 
-claim never uses Storage.set except [town.store]
+claim never uses Storage.set except [town.store, aside.put]
 
 // A village becomes the player's own only if it was kept, they built it, or they chose it in the
 // menu.
 claim never uses Showing.own except [town.load, town.change_to]
+claim never uses town.change_to except [town.build, town.start_from]
+
+claim before town.build(next) {
+  next != town.showing.village and any tool: Tool {
+    any cell: Cell { next == tool.applied_to(town.showing.village, cell) }
+  }
+}
+
+claim before town.start_from(next) {
+  aside.villages.has(next) or any hill: Hill { next == Village(hill) or next == preset(hill) }
+}
+
+// The player's village is set aside before it's replaced, unless a tool is changing it in plain
+// view.
+claim before aside.put(village, _) { village == town.showing.mine }
 
 claim before town.change_to(next) {
-  (any hill: Hill { next == Village(hill) or next == preset(hill) })
-    or (next != town.showing.village and any tool: Tool {
-      any cell: Cell { next == tool.applied_to(town.showing.village, cell) }
+  aside.put called
+    or next == town.showing.mine
+    or (not town.showing.is_shared and any tool: Tool {
+      any cell: Cell { next == tool.applied_to(town.showing.mine, cell) }
     })
 }
 
 // Only the menu, or a press on the village, does that. A hover, a timer or a link never does.
-claim never uses town.change_to except [hand.use_tool, VillageMenu]
+claim never uses town.start_from except [VillageMenu]
+claim never uses town.build except [hand.use_tool]
 claim never uses hand.use_tool except [surface.lift, surface.press_key]
 
 // A copied link holds the village that's showing.

@@ -1,6 +1,7 @@
 import test_tabs { BrowserTab, css, open_blank_tab, open_tab, wait }
 import ./player {
-  Silence, caption, choose, click_cell, lengths, link, notice, open_six, opening_lengths,
+  Silence, caption, choose, click_cell, earlier_villages, six, lengths, link, notice, open_six,
+  opening_lengths,
 }
 import ./sound/speaker { Speaker }
 
@@ -54,7 +55,7 @@ test "a copied link opens the same village for a friend" {
 
 test "a link to the player's own village doesn't call it a shared one" {
   tab = open_link_over_knoll()
-  expect notice(tab).starts_with("This is a shared village.")
+  expect notice(tab).starts_with("This is a shared village. Building here sets yours aside")
   click_cell(tab, 5, 2)
   choose(tab, "Copy a link to this village")
   tab.visit("/#{(tab.copied() else "").cut('#').1 else ""}")
@@ -118,6 +119,7 @@ test "undoing a stray tap on a shared village keeps the player's own again" {
   if is_redone { tab.click("Redo") }
   tab.reload()
   expect lengths(tab) == if is_redone { "3 2" } else { "6" }
+  expect earlier_villages(tab) == [six]
 }
 
 test "a shared village stays in view while the player builds their own in another tab" {
@@ -131,6 +133,8 @@ test "a shared village stays in view while the player builds their own in anothe
   expect lengths(other) == "3" and other.is_disabled("Redo")
   click_cell(other, 5, 2)
   expect lengths(tab) == "3 2" and lengths(other) == "3 2"
+  expect earlier_villages(tab) == ["The knoll, 3 houses, 2 notes"]
+  expect earlier_villages(other) == ["The knoll, 3 houses, 2 notes"]
 }
 
 test "a broken link and a broken save leave the opening village" {

@@ -1,10 +1,10 @@
 // Compares what the page shows and keeps with a plain list of the villages that it has shown.
 import random
 import test_tabs { BrowserTab, css, open_blank_tab, open_tab, wait }
-import ./player { Silence, choose, lengths, notice }
+import ./player { Silence, choose, earlier_villages, lengths, notice, pick_earlier }
 import ./rules/postcard
 import ./rules/presets { preset, village_name }
-import ./rules/sketch { crowded }
+import ./rules/sketch { crowded, sketch }
 import ./rules/strings { notes_of }
 import ./rules/tools { Tool }
 import ./rules/village { Cell, Hill, Village }
@@ -23,6 +23,7 @@ type Step =
   | copy_link
   | start_from(Hill)
   | start_bare(Hill)
+  | pick_earlier(u8)
   | use(Tool)
   | undo
   | redo
@@ -35,7 +36,7 @@ const middle = Cell { column: 15, row: 7 }
 
 // A village from a link remembers the one that was the player's own when that link was opened.
 type Seen { village: Village, opened_over: Village? = none }
-type Model { kept: Village, trail: List<Seen>, at: Int = 0 }
+type Model { kept: Village, trail: List<Seen>, at: Int = 0, earlier: List<Village> = [] }
 
 fn Model.new(kept: Village) -> Model { Model { kept, trail: [Seen { village: kept }] } }
 
@@ -64,29 +65,55 @@ fn Model.make_mine(edit self, village: Village) {
   @trail[@at].opened_over = none
 }
 
+fn is_from_menu(village: Village) -> Bool {
+  village == preset(village.hill) or village == Village(village.hill)
+}
+
+fn Model.set_aside(edit self, picked: Village?) {
+  if is_from_menu(@kept) { return }
+  var list = [@kept] + @earlier.filter(village => village != @kept)
+  if list.size > 8 and list.find_last_where(village => village != picked) is some(oldest) {
+    list.remove(oldest)
+  }
+
+  @earlier = list
+}
+
+fn Model.choose(edit self, village: Village) {
+  if village != @kept { @set_aside(copy village) }
+  @make_mine(village)
+}
+
+fn Model.start_over(edit self, kept: Village) { self = Model { ..Model(kept), earlier: @earlier } }
+
 // Another tab has kept this village. A shared one stays in view, one step after it.
 fn Model.hear_of(edit self, kept: Village) {
-  self = if @is_shared() {
-    trail: List<Seen> = [Seen { village: kept }, Seen { village: @shown(), opened_over: kept }]
-    Model { kept, trail, at: 1 }
-  } else {
-    Model(kept)
+  seen = @trail[@at]
+  @start_over(kept)
+  if seen.opened_over is not none {
+    @trail.push(Seen { village: seen.village, opened_over: kept })
+    @at = 1
   }
 }
 
 fn Model.follow(edit self, step: Step) {
   match step {
     :open_link(source) => @show(@find(source))
-    :start_from(hill) => @make_mine(preset(hill))
-    :start_bare(hill) => @make_mine(Village(hill))
+    :start_from(hill) => @choose(preset(hill))
+    :start_bare(hill) => @choose(Village(hill))
+    :pick_earlier(place) => if not @earlier.is_empty() {
+      @choose(copy @earlier[Int(place) % @earlier.size])
+    }
     :use(tool) => {
       built = tool.applied_to(@shown(), middle)
-      if built != @shown() { @make_mine(built) }
+      if built == @shown() { return }
+      if @is_shared() and built != @kept { @set_aside(none) }
+      @make_mine(built)
     }
     :undo => @at = max(@at - 1, 0)
     :redo => @at = min(@at + 1, @trail.size - 1)
     :listen | :open_broken_link | :copy_link => {}
-    :reload => self = Model(@kept)
+    :reload => @start_over(copy @kept)
     :other_tab(source) => if @find(source) != @kept { @hear_of(@find(source)) }
   }
 
@@ -94,6 +121,11 @@ fn Model.follow(edit self, step: Step) {
 }
 
 fn as_stored(village: Village) -> Text { "\"{postcard.write(village)}\"" }
+
+fn as_listed(village: Village) -> Text {
+  houses = village.plots.count(plot => plot.storeys > 0).with_noun("house", "houses")
+  "The {village.hill.name}, {houses}, {notes_of(village).size.with_noun("note", "notes")}"
+}
 
 fn perform(tab: BrowserTab, step: Step, model: Model) {
   match step {
@@ -105,6 +137,10 @@ fn perform(tab: BrowserTab, step: Step, model: Model) {
     }
     :start_bare(hill) => choose(tab, "Start on a bare {hill.name}")
     :start_from(hill) => choose(tab, "Start from {village_name(hill)}")
+    :pick_earlier(place) => if not model.earlier.is_empty() {
+      expect earlier_villages(tab) == model.earlier.map(as_listed)
+      pick_earlier(tab, Int(place) % model.earlier.size)
+    }
     :use(tool) => {
       tab.click(tool.label)
       for key in ["up", "enter", "escape"] { tab.press_in(css("#village"), key) }
@@ -131,10 +167,6 @@ fn Stored.new(tab: BrowserTab) -> Stored {
   }
 }
 
-fn is_from_menu(village: Village) -> Bool {
-  village == preset(village.hill) or village == Village(village.hill)
-}
-
 // These are the only ways to lose a village that the player built, whatever the model says. Another
 // tab answers for its own writes. `pushed_off` gathers those that a full list has dropped.
 fn expect_no_loss(
@@ -156,19 +188,24 @@ fn expect_no_loss(
     or (step is :redo and pushed_off.has(before.kept))
 }
 
-fn compare(steps: [Step]) {
+// The visit starts with `listed` earlier villages, since few visits would fill the list themselves.
+fn compare(steps: [Step], listed: Int = 0) {
   var model = Model(preset(:knoll)), pushed_off = List<Village>()
+  model.earlier = List.filled_by(listed, i => sketch([(0, 9), (i + 1, 9)]))
   tab = open_blank_tab()
+  tab.store(:local, "earlier", model.earlier.map(postcard.write).join("\n"))
   tab.store(:local, "village", as_stored(model.kept))
   tab.visit("/")
   for step in steps {
     before = Stored(tab)
     perform(tab, step, model)
-    expect_no_loss(before, Stored(tab), step, model.is_shared(), edit pushed_off)
+    after = Stored(tab)
+    expect_no_loss(before, after, step, model.is_shared(), edit pushed_off)
     model.follow(step)
     expect lengths(tab) == notes_of(model.shown()).map(note => "{note.length()}").join(" ")
     expect tab.count(css(".house")) == model.shown().plots.count(plot => plot.storeys > 0)
     expect tab.stored(:local, "village") == as_stored(model.kept)
+    expect after.earlier == model.earlier
     expect tab.is_disabled("Undo") == (model.at == 0)
     expect tab.is_disabled("Redo") == (model.at == model.trail.size - 1)
     if step is :open_link(_) {
@@ -186,7 +223,7 @@ test "the kept village is the one that's showing, or the one that its link was o
   steps: Steps,
 ) {
   set_time_limit(120s)
-  compare(steps + back_and_forth)
+  compare(steps + back_and_forth, listed: 7)
 }
 
 // Reloads and other tabs clear the history, so here they're rare, and it grows deep.
@@ -201,7 +238,7 @@ fn long_visit(seed: Int) -> List<Step> {
       :kept,
     ]
     source = sources[rng.below(3)]
-    steps.append(match rng.below(50) {
+    steps.append(match rng.below(54) {
       0..=17 => [:open_link(source)]
       18..=27 => [:use(Tool.all[rng.below(4)])]
       28..=34 => List.filled(1 + rng.below(8), Step.undo)
@@ -212,6 +249,7 @@ fn long_visit(seed: Int) -> List<Step> {
       46 => [:open_broken_link]
       47 => [:listen]
       48 => [:reload]
+      49..=52 => [:pick_earlier(u8(rng.below(256)))]
       else => [:other_tab(source)]
     })
   }
@@ -221,7 +259,8 @@ fn long_visit(seed: Int) -> List<Step> {
 
 test "a long visit keeps the right village at every step" {
   set_time_limit(120s)
-  compare(long_visit(each(0..4)))
+  seed = each(0..4)
+  compare(long_visit(seed), listed: 8 - seed)
 }
 
 test "starting from the village that a link is showing makes it the player's own" {

@@ -27,6 +27,20 @@ pub fn choose(tab: BrowserTab, item: Str) {
   tab.click(item)
 }
 
+// What the menu lists under its heading.
+pub fn earlier_villages(tab: BrowserTab) -> List<Text> {
+  tab.click("Villages")
+  items = tab.texts(css("[role=menu] [role=group] [role=menuitem]"))
+  expect tab.is_visible("Earlier villages") != items.is_empty()
+  tab.press("escape")
+  items
+}
+
+// The top one is at place 0.
+pub fn pick_earlier(tab: BrowserTab, place: Int) {
+  choose(tab, css("[role=menu] [role=group] [role=menuitem]:nth-of-type({place + 1})"))
+}
+
 // Starts on a bare hill, and raises a roof in row 9 of each of these columns.
 pub fn build_on(tab: BrowserTab, hill: Hill, columns: [Int]) {
   choose(tab, "Start on a bare {hill.name}")
@@ -39,6 +53,8 @@ pub fn open_six() -> BrowserTab {
   build_on(tab, :knoll, [0, 6])
   tab
 }
+
+pub const six = "The knoll, 2 houses, 1 note"
 
 // Two cottages that stand three plots apart.
 pub const link = "/#slope-10000010" + "00".repeat(27)

@@ -1,25 +1,118 @@
-import test_tabs
-import ./player { Silence, choose, lengths, open_six }
+import test_tabs { BrowserTab, css, open_blank_tab }
+import ./player {
+  Silence, build_on, choose, earlier_villages, lengths, open_six, pick_earlier, six,
+}
+import ./rules/postcard
+import ./rules/sketch { sketch }
+import ./rules/strings { notes_of }
 import ./sound/speaker { Speaker }
 
 with test_tabs, Speaker = Silence {}
 
-const six = "The knoll, 2 houses, 1 note"
+const slope = "The slope, 2 houses, 1 note"
+
+// The menu describes such villages alike, so this gives each one's hill and first note.
+fn stored_list(tab: BrowserTab) -> Text {
+  (tab.stored(:local, "earlier") else "").lines()
+    .filter_map(postcard.parse)
+    .map(village => "{village.hill.name} {notes_of(village)[0].length()}")
+    .join(", ")
+}
+
+// The list has slopes with notes from 8 down to 1, and this text is a line among them.
+fn open_full_list(extra_line: Str = "") -> BrowserTab {
+  var lines = List.filled_by(8, i => postcard.write(sketch([(0, 9), (8 - i, 9)], hill: :slope)))
+  lines.insert(3, extra_line)
+  tab = open_blank_tab()
+  tab.store(:local, "earlier", lines.join("\n"))
+  tab.visit("/")
+  tab
+}
 
 test "browsing the menu sets the player's village aside, and pushes nothing out" {
   set_time_limit(120s)
   tab = open_six()
-  tab.click("Villages")
-  expect not tab.is_visible("Earlier villages")
-  tab.press("escape")
+  expect earlier_villages(tab).is_empty()
   for item in ["Start from Long Stair", "Start from Bellwether Knoll", "Start on a bare saddle"] {
     choose(tab, item)
   }
 
   tab.reload()
-  tab.click("Villages")
-  expect tab.is_visible("Earlier villages")
-  tab.click(six)
+  expect earlier_villages(tab) == [six]
+  choose(tab, six)
   tab.reload()
-  expect lengths(tab) == "6"
+  expect lengths(tab) == "6" and earlier_villages(tab) == [six]
+}
+
+test "picking an earlier village sets aside the one that it replaces, and Undo goes back" {
+  set_time_limit(120s)
+  tab = open_six()
+  build_on(tab, :slope, [0, 4])
+  choose(tab, six)
+  expect lengths(tab) == "6" and earlier_villages(tab) == [slope, six]
+  tab.click("Undo")
+  expect lengths(tab) == "4" and earlier_villages(tab) == [slope, six]
+  tab.click("Redo")
+  choose(tab, slope)
+  expect lengths(tab) == "4" and earlier_villages(tab) == [six, slope]
+}
+
+test "a ninth village pushes out the oldest, though never the one being picked" {
+  set_time_limit(120s)
+  tab = open_six()
+  for length in 1..=8 { build_on(tab, :slope, [0, length]) }
+  middle = "slope 7, slope 6, slope 5, slope 4, slope 3, slope 2"
+  expect stored_list(tab) == "{middle}, slope 1, knoll 6"
+  if each(true, false) {
+    choose(tab, six)
+    expect stored_list(tab) == "slope 8, {middle}, knoll 6" and lengths(tab) == "6"
+    expect earlier_villages(tab) == List.filled(7, Text(slope)) + [six]
+  } else {
+    choose(tab, "Start on a bare saddle")
+    expect stored_list(tab) == "slope 8, {middle}, slope 1"
+  }
+}
+
+test "an entry that can't be read is skipped, and the others still open" {
+  tab = open_full_list(each("slope-1000", `["`))
+  expect earlier_villages(tab) == List.filled(8, Text(slope))
+  for place in 0..8 {
+    pick_earlier(tab, place)
+    expect lengths(tab) == "{8 - place}"
+    tab.click("Undo")
+  }
+}
+
+// These are a small phone, upright and on its side.
+test "the keyboard reaches all of the longest menu, and keeps it in sight" {
+  set_time_limit(120s)
+  (width, height) = each((320, 480), (568, 260))
+  tab = open_full_list()
+  tab.resize(width, height)
+  tab.press_in("Villages", "enter")
+  for _ in 0..14 {
+    tab.press("down")
+    box = tab.bounding_box(css("[role=menuitem]:focus"))
+    expect box.x >= 0.0 and box.x + box.width <= F64(width)
+    expect box.y >= 0.0 and box.y + box.height <= F64(height)
+  }
+
+  tab.press("enter")
+  expect lengths(tab) == "1"
+}
+
+test "a finger scrolls to the end of the longest menu" {
+  tab = open_full_list()
+  tab.resize(568, 260)
+  tab.tap("Villages")
+  for _ in 0..3 {
+    tab.finger_down(css("[role=menu]"), 50.0, 190.0)
+    tab.finger_move(css("[role=menu]"), 50.0, 10.0)
+    tab.finger_up()
+  }
+
+  last = css("[role=menu] [role=group] > :last-child")
+  expect tab.bounding_box(last).y + tab.bounding_box(last).height <= 260.0
+  tab.tap(last)
+  expect lengths(tab) == "1"
 }

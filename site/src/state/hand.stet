@@ -47,6 +47,6 @@ pub fn use_tool() {
   if @aimed_note is some(note) { ringing.strum([note]) }
   after = @proposal else return
   gained = Change.between(town.village, after).gained
-  town.change_to(after)
+  town.build(after)
   ringing.strum(gained)
 }

@@ -28,7 +28,7 @@ task open_link {
     town.visit(village)
     if town.showing.is_shared {
       toasts.show(
-        "This is a shared village. Building here replaces yours, and Undo goes back.",
+        "This is a shared village. Building here sets yours aside, and Undo goes back.",
         duration: 10s,
       )
     } else {

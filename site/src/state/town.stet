@@ -6,6 +6,7 @@ import ../rules/presets { preset }
 import ../rules/showing { Showing }
 import ../rules/strings { notes_of }
 import ../rules/village { Village }
+import ./aside
 
 live saved = storage.slot("village", Text(""), on.outside_change: follow_other_tab())
 
@@ -14,7 +15,19 @@ pub var history = undo.History<Showing>.new()
 pub live village = @showing.village
 pub live notes = notes_of(@village)
 
-pub fn change_to(next: Village) {
+// Takes what a tool has made of the village that's showing.
+pub fn build(next: Village) {
+  if @showing.is_shared and next != @showing.mine { aside.put(@showing.mine, none) }
+  change_to(next)
+}
+
+// Takes a choice in the menu.
+pub fn start_from(next: Village) {
+  if next != @showing.mine { aside.put(@showing.mine, copy next) }
+  change_to(next)
+}
+
+fn change_to(next: Village) {
   // The village that it replaces, which may be a shared one, isn't marked too.
   claim before Showing.own(marked) { marked == next }
 

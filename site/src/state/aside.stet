@@ -1,0 +1,20 @@
+// The earlier villages, which every tab shares.
+import storage
+import ../rules/earlier { Earlier }
+import ../rules/village { Village }
+
+// It isn't stored as JSON, where one damaged entry would make them all unreadable.
+live saved = storage.slot("earlier", Text(""), from_text: read_plain, to_text: write_plain)
+
+pub live villages = Earlier.parse(@saved.value).villages
+
+pub fn put(village: Village, picked: Village?) {
+  @saved.change(text => {
+    var list = Earlier.parse(text)
+    list.set_aside(village, picked)
+    text = list.write()
+  })
+}
+
+fn read_plain(text: Str) -> Text? { Text(text) }
+fn write_plain(text: Text) -> Text { text }
