@@ -52,7 +52,7 @@ claim before Speaker.bow(notes, _) {
 // What's kept is the player's own village, even while a shared one is showing.
 claim before town.store(text) { spells(text, town.showing.mine) }
 
-claim never uses Storage.set except [town.store, aside.put]
+claim never uses Storage.set except [town.store, aside.put, aside.retry]
 
 // A village becomes the player's own only if it was kept, they built it, or they chose it in the
 // menu.

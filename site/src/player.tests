@@ -66,8 +66,10 @@ pub fn lengths(tab: BrowserTab, selector: Str = ".note:not(.planned)") -> Text {
 
 pub fn caption(tab: BrowserTab) -> Text { tab.texts(css(".caption")).join("") }
 
-// The newest toast.
-pub fn notice(tab: BrowserTab) -> Text { tab.texts(css("[data-kind]")).first() else "" }
+// The toasts, with the newest first.
+pub fn notices(tab: BrowserTab) -> List<Text> { tab.texts(css("[data-kind]")) }
+
+pub fn notice(tab: BrowserTab) -> Text { notices(tab).first() else "" }
 
 pub const opening_lengths = "8 20 6 18 3 16 15 3 9 5"
 

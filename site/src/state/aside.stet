@@ -4,9 +4,10 @@ import ../rules/earlier { Earlier }
 import ../rules/village { Village }
 
 // It isn't stored as JSON, where one damaged entry would make them all unreadable.
-live saved = storage.slot("earlier", Text(""), from_text: read_plain, to_text: write_plain)
+live saved = storage.slot("earlier", Text(""), from_text: read_plain, to_text: write_plain, shows_notice: false)
 
 pub live villages = Earlier.parse(@saved.value).villages
+pub live has_failed = @saved.has_failed
 
 pub fn put(village: Village, picked: Village?) {
   @saved.change(text => {
@@ -14,6 +15,11 @@ pub fn put(village: Village, picked: Village?) {
     list.set_aside(village, picked)
     text = list.write()
   })
+}
+
+// Tries again to store a list that the browser refused.
+pub fn retry() {
+  if @has_failed { @saved.change(_ => {}) }
 }
 
 fn read_plain(text: Str) -> Text? { Text(text) }

@@ -1,6 +1,7 @@
 // The village that's on the page. Its strings and notes are always worked out from its buildings.
 import storage
 import extra/undo
+import widgets/toasts
 import ../rules/postcard
 import ../rules/presets { preset }
 import ../rules/showing { Showing }
@@ -8,7 +9,7 @@ import ../rules/strings { notes_of }
 import ../rules/village { Village }
 import ./aside
 
-live saved = storage.slot("village", Text(""), on.outside_change: follow_other_tab())
+live saved = storage.slot("village", Text(""), shows_notice: false, on.outside_change: follow_other_tab())
 
 pub var showing = load()
 pub var history = undo.History<Showing>.new()
@@ -60,7 +61,11 @@ fn load() -> Showing {
   Showing.own(postcard.parse(@saved.value) else preset(:saddle))
 }
 
-fn save() { store(postcard.write(@showing.mine)) }
+// The list goes first, since it may be waiting with the village that this writes over.
+fn save() {
+  aside.retry()
+  store(postcard.write(@showing.mine))
+}
 
 // This is the only way to storage, so that app.stet can claim what goes there.
 fn store(text: Text) { @saved.set(text) }
@@ -71,4 +76,19 @@ fn follow_other_tab() {
   @showing = load()
   @history.clear()
   if before.is_shared { step_to_shared(before.village) }
+}
+
+// The notice goes once everything has been stored. After it's dismissed, it returns only if more is
+// at stake: the village as well as the list, or another village on the list.
+task warn_of_refusal {
+  run while @saved.has_failed or aside.has_failed
+  restart on @saved.has_failed, aside.villages
+
+  warning = if @saved.has_failed {
+    "This browser won’t store your village, so it isn’t being kept."
+  } else {
+    "This browser won’t store the list of earlier villages, so the one that you left isn’t being kept."
+  }
+
+  _ = await toasts.show_with_button(warning, "OK", kind: :error, duration: 0s)
 }
