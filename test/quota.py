@@ -59,6 +59,7 @@ class Quota(Listening):
     def test_browsing_the_menu_needs_no_room_for_a_list(self):
         player = self.open(1)
         choose(player, "Start on a bare knoll")
+        player.run("delete localStorage.earlier")
         player.run(FILL)
         choose(player, "Start from Long Stair")
         self.assertIn("slope-", kept(player))

@@ -1,15 +1,24 @@
 // The earlier villages, which every tab shares.
 import storage
-import ../rules/earlier { Earlier }
+import ../rules/earlier { Earlier, is_handmade }
 import ../rules/village { Village }
 
 // It isn't stored as JSON, where one damaged entry would make them all unreadable.
-live saved = storage.slot("earlier", Text(""), from_text: read_plain, to_text: write_plain, shows_notice: false)
+live saved = storage.slot(
+  "earlier",
+  Text(""),
+  from_text: read_plain,
+  to_text: write_plain,
+  shows_notice: false,
+)
 
 pub live villages = Earlier.parse(@saved.value).villages
 pub live has_failed = @saved.has_failed
 
 pub fn put(village: Village, picked: Village?) {
+  // Even a write that changes nothing can be refused, and the player would be warned for no reason.
+  if not is_handmade(village) { return }
+
   @saved.change(text => {
     var list = Earlier.parse(text)
     list.set_aside(village, picked)
@@ -19,7 +28,9 @@ pub fn put(village: Village, picked: Village?) {
 
 // Tries again to store a list that the browser refused.
 pub fn retry() {
-  if @has_failed { @saved.change(_ => {}) }
+  if @has_failed {
+    @saved.change(_ => {})
+  }
 }
 
 fn read_plain(text: Str) -> Text? { Text(text) }
