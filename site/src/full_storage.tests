@@ -49,3 +49,15 @@ test "the notice waits to be read, and returns if storage fills up again" {
   choose(tab, "Start from Long Stair")
   expect notices(tab).size == 1 and notice(tab).starts_with(village_warning)
 }
+
+test "a tab whose village was refused doesn't later write over another tab's" {
+  set_time_limit(120s)
+  tab = open_tab("/")
+  tab.set_storage_full(true)
+  choose(tab, "Start from Long Stair")
+  tab.set_storage_full(false)
+  other = open_six()
+  click_cell(tab, 2, 13)
+  other.reload()
+  expect lengths(other) == "6" and notice(tab).starts_with(village_warning)
+}

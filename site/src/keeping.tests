@@ -137,6 +137,15 @@ test "a shared village stays in view while the player builds their own in anothe
   expect earlier_villages(other) == ["The knoll, 3 houses, 2 notes"]
 }
 
+// A tab that's frozen misses the other tabs' writes.
+test "a tab that missed another's work doesn't write over it" {
+  tab = open_link_over_knoll()
+  tab.store(:local, "village", "\"{second_link.cut('#').1 else ""}\"", is_heard: false)
+  tab.click("Undo")
+  tab.reload()
+  expect lengths(tab) == "5"
+}
+
 test "a broken link and a broken save leave the opening village" {
   tab = open_blank_tab()
   tab.store(:local, "village", each("\{", `"knoll-ff"`))

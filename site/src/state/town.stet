@@ -9,7 +9,8 @@ import ../rules/strings { notes_of }
 import ../rules/village { Village }
 import ./aside
 
-live saved = storage.slot("village", Text(""), shows_notice: false, on.outside_change: follow_other_tab())
+live saved =
+  storage.slot("village", Text(""), shows_notice: false, on.outside_change: follow_other_tab())
 
 pub var showing = load()
 pub var history = undo.History<Showing>.new()
