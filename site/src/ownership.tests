@@ -189,7 +189,8 @@ fn expect_no_loss(
 }
 
 // The visit starts with `listed` earlier villages, since few visits would fill the list themselves.
-fn compare(steps: [Step], listed: Int = 0) {
+// A frozen tab doesn't hear the others, and only has to be right again after its next step.
+fn compare(steps: [Step], listed: Int = 0, is_frozen: Bool = false) {
   var model = Model(preset(:knoll)), pushed_off = List<Village>()
   model.earlier = List.filled_by(listed, i => sketch([(0, 9), (i + 1, 9)]))
   tab = open_blank_tab()
@@ -197,6 +198,12 @@ fn compare(steps: [Step], listed: Int = 0) {
   tab.store(:local, "village", as_stored(model.kept))
   tab.visit("/")
   for step in steps {
+    if is_frozen and step is :other_tab(source) {
+      tab.store(:local, "village", as_stored(model.find(source)), is_heard: false)
+      model.follow(step)
+      continue
+    }
+
     before = Stored(tab)
     perform(tab, step, model)
     after = Stored(tab)
@@ -273,4 +280,20 @@ test "a link to the player's own village, while it's showing, leaves it their ow
 
 test "a shared village stays a shared one when another tab keeps the same village" {
   compare([:open_link(:menu(:slope)), :other_tab(:menu(:slope)), :other_tab(:menu(:saddle)), :undo])
+}
+
+// These leave the page on each kind of village, with and without steps to undo and redo.
+const openings: List<List<Step>> = [
+  [:use(:house), :use(:remove), :undo],
+  [:open_link(:menu(:slope))],
+  [:open_link(:menu(:slope)), :undo],
+  [:open_link(:menu(:slope)), :use(:house)],
+  [:open_link(:menu(:slope)), :use(:house), :undo],
+]
+
+test "a tab that missed another's write does just what it would have done if it had heard" {
+  set_time_limit(120s)
+  missed = Step.other_tab(:built(:saddle, [Cell { column: 9, row: 3 }], []))
+  next = each(Step.undo, :redo, :use(:house), :start_bare(:knoll), :pick_earlier(0))
+  compare(openings[each(0..openings.size)] + [missed, next, :undo], listed: 1, is_frozen: true)
 }
