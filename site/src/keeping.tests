@@ -151,6 +151,9 @@ test "a broken link and a broken save leave the opening village" {
   tab.store(:local, "village", each("\{", `"knoll-ff"`))
   tab.visit("/#slope-1000")
   expect tab.is_visible("That link doesn’t hold a village.") and lengths(tab) == opening_lengths
+  choose(tab, "Start from Bellwether Knoll")
+  tab.reload()
+  expect lengths(tab) == knoll_lengths
 }
 
 test "building goes on when storage is full" {

@@ -43,6 +43,7 @@ pub fn move_aim(across: Int, up: Int) {
 }
 
 pub fn use_tool() {
+  town.catch_up()
   ringing.wake_sound()
   if @aimed_note is some(note) { ringing.strum([note]) }
   after = @proposal else return

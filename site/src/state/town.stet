@@ -21,12 +21,15 @@ pub live notes = notes_of(@village)
 pub fn build(next: Village) {
   if @showing.is_shared and next != @showing.mine { aside.put(@showing.mine, none) }
   change_to(next)
+  save()
 }
 
 // Takes a choice in the menu.
 pub fn start_from(next: Village) {
+  catch_up()
   if next != @showing.mine { aside.put(@showing.mine, copy next) }
   change_to(next)
+  save()
 }
 
 fn change_to(next: Village) {
@@ -35,7 +38,6 @@ fn change_to(next: Village) {
 
   visit(next)
   @showing = Showing.own(next)
-  save()
 }
 
 // Shows a village without saving it over the player's own.
@@ -49,12 +51,17 @@ fn step_to_shared(next: Village) {
 }
 
 pub fn step_back() {
+  catch_up()
   if @history.undo(edit @showing) { save() }
 }
 
 pub fn step_forward() {
+  catch_up()
   if @history.redo(edit @showing) { save() }
 }
+
+// A tab that was frozen may have missed another's work, so this comes before anything that saves.
+pub fn catch_up() { @saved.read_again() }
 
 fn load() -> Showing {
   claim postcard.spells(@saved.value, result.village) or result.village == preset(:saddle)
@@ -68,8 +75,9 @@ fn save() {
   store(postcard.write(@showing.mine))
 }
 
-// This is the only way to storage, so that app.stet can claim what goes there.
-fn store(text: Text) { @saved.set(text) }
+// This is the only way to storage, so that app.stet can claim what goes there. Once a save has been
+// refused, the slot stops following other tabs, and `change` won't erase their work as `set` would.
+fn store(text: Text) { @saved.change(it => it = copy text) }
 
 // The history goes, or Undo would erase the other tab's work. A shared village stays in view.
 fn follow_other_tab() {
