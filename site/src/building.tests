@@ -1,5 +1,7 @@
 import test_tabs { css, open_tab }
-import ./player { aim, caption, click_cell, lengths, opening_lengths }
+import ./player {
+  aim, caption, click_cell, earlier_villages, lengths, link, notices, open_six, opening_lengths,
+}
 
 with test_tabs
 
@@ -40,6 +42,38 @@ test "a chimney divides a string, and removing one joins the parts" {
   tab.click("Remove")
   click_cell(tab, 9, 11)
   expect lengths(tab) == "28 24 19 15 3 9 3 2"
+}
+
+const no_room = "There's no room here for a cottage under the chimney."
+
+test "a chimney that has no room for its cottage says so, and changes nothing" {
+  set_time_limit(120s)
+  tab = open_six()
+  tab.visit(link)
+  tab.click("Chimney")
+  for row in [2, 1] {
+    aim(tab, 1, row)
+    expect caption(tab) == "Plot 2, height {row}. {no_room}"
+    click_cell(tab, 1, row)
+    expect lengths(tab) == "3"
+  }
+
+  tab.reload()
+  expect lengths(tab) == "6" and earlier_villages(tab).is_empty()
+  tab.visit(link)
+  tab.click("Chimney")
+  click_cell(tab, 1, 3)
+  expect lengths(tab) == "1 2" and not tab.has_text(css("main"), no_room)
+}
+
+// A finger has no aim once it lifts, so the caption can't say it.
+test "a tap where a chimney has no room says so too" {
+  tab = open_tab(link)
+  tab.resize(390, 800)
+  tab.click("Chimney")
+  tab.finger_down(css("#village"), 80.0, 526.0)
+  tab.finger_up()
+  expect notices(tab).any(text => text.starts_with(no_room)) and lengths(tab) == "3"
 }
 
 test "every note is drawn with each end on a peg or a chimney" {
