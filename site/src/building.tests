@@ -2,6 +2,10 @@ import test_tabs { css, open_tab }
 import ./player {
   aim, caption, click_cell, earlier_villages, lengths, link, notices, open_six, opening_lengths,
 }
+import ./rules/postcard
+import ./rules/sketch { sketch }
+import ./rules/tools { Tool }
+import ./rules/village { Cell, Hill }
 
 with test_tabs
 
@@ -74,6 +78,27 @@ test "a tap where a chimney has no room says so too" {
   tab.finger_down(css("#village"), 80.0, 526.0)
   tab.finger_up()
   expect notices(tab).any(text => text.starts_with(no_room)) and lengths(tab) == "3"
+}
+
+// The keys climb three plots: one that's bare, one with a house, and one with a chimney as well.
+test "wherever a tool can't build in the open air, the page says why, and nowhere else" {
+  set_time_limit(120s)
+  tool = each(Tool.house, :chimney)
+  village = sketch([(16, 8), (17, 8)], [(17, 10)], hill: each(Hill.saddle, :knoll, :slope))
+  tab = open_tab("/#{postcard.write(village)}")
+  tab.click(tool.label)
+  tab.press_in(css("#village"), "up")
+  for column in 15..=17 {
+    for _ in 0..14 { tab.press("down") }
+    for row in 0..15 {
+      is_idle = tool.applied_to(village, Cell { column, row }) == village
+      is_refused = is_idle and village.at(column, row) == :air
+      expect (caption(tab) == "Plot {column + 1}, height {row}. {no_room}") == is_refused
+      tab.press("up")
+    }
+
+    tab.press("right")
+  }
 }
 
 test "every note is drawn with each end on a peg or a chimney" {
