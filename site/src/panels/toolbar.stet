@@ -1,7 +1,7 @@
 // The tools, and a line that says what the chosen one is about to do.
 import icons { Icon }
 import ../rules/harmony { note_name, ratio }
-import ../rules/tools { Tool }
+import ../rules/tools { Tool, no_room }
 import ../rules/wind { Wind }
 import ../state/evening
 import ../state/hand
@@ -81,6 +81,7 @@ fn outcome() -> Text {
     return "Plucks {note_name(note.length())} ({note.length()})."
   }
 
+  if hand.lacks_room { return no_room }
   hand.change?.describe() else hand.tool.hint
 }
 

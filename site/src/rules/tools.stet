@@ -25,6 +25,18 @@ pub fn Tool.applied_to(self, village: Village, cell: Cell) -> Village {
   changed
 }
 
+pub const no_room = "There's no room here for a cottage under the chimney."
+
+pub fn Tool.lacks_room(self, village: Village, cell: Cell) -> Bool {
+  // This is the one way for a building tool to do nothing in the open air.
+  claim result == (self is :house | :chimney
+    and village.at(cell.column, cell.row) == :air
+    and @applied_to(village, cell) == village)
+
+  plot = village.plots[cell.column]
+  self == :chimney and not plot.has_house() and plot.ground <= cell.row <= plot.ground + 1
+}
+
 pub data Change { gained: List<Span>, lost: List<Span> }
 
 pub fn Change.between(before: Village, after: Village) -> Change {

@@ -1,6 +1,7 @@
 // The player's tool, and where it's aimed.
+import widgets/toasts
 import ../rules/strings { Span }
-import ../rules/tools { Change, Tool }
+import ../rules/tools { Change, Tool, no_room }
 import ../rules/village { Cell, Village, columns, rows }
 import ./ringing
 import ./town
@@ -11,6 +12,7 @@ pub var aim: Cell? = none
 // The village that the tool would leave, unless it would change nothing.
 pub live proposal: Village? = proposed_village()
 pub live change: Change? = @proposal.map(after => Change.between(town.village, after))
+pub live lacks_room = @aim is some(cell) and @tool.lacks_room(town.village, cell)
 
 pub live aimed_note: Span? = if @tool == :strum and @aim is some(cell) {
   note_in(cell)
@@ -46,6 +48,9 @@ pub fn use_tool() {
   town.catch_up()
   ringing.wake_sound()
   if @aimed_note is some(note) { ringing.strum([note]) }
+
+  // The caption says this too, but only while there's an aim, and a finger's goes as it lifts.
+  if @lacks_room { toasts.show(no_room) }
   after = @proposal else return
   gained = Change.between(town.village, after).gained
   town.build(after)
