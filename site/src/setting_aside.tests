@@ -1,4 +1,4 @@
-import test_tabs { BrowserTab, css, open_blank_tab }
+import test_tabs { BrowserTab, css, open_blank_tab, open_tab }
 import ./player {
   Silence, build_on, choose, earlier_villages, lengths, open_six, pick_earlier, six,
 }
@@ -81,6 +81,18 @@ test "an entry that can't be read is skipped, and the others still open" {
     expect lengths(tab) == "{8 - place}"
     tab.click("Undo")
   }
+}
+
+test "an open menu follows another tab's list, and opens the village that's picked" {
+  set_time_limit(120s)
+  other = open_six()
+  build_on(other, :slope, [0, 4])
+  tab = open_tab("/")
+  tab.click("Villages")
+  choose(other, "Start from Long Stair")
+  expect tab.is_visible(slope)
+  tab.click(six)
+  expect lengths(tab) == "6" and lengths(other) == "6"
 }
 
 // These are a small phone, upright and on its side.
