@@ -69,6 +69,11 @@ claim before town.start_from(next) {
   aside.villages.has(next) or any hill: Hill { next == Village(hill) or next == preset(hill) }
 }
 
+// Only the menu, or a press on the village, does that. A hover, a timer or a link never does.
+claim never uses town.start_from except [VillageMenu]
+claim never uses town.build except [hand.use_tool]
+claim never uses hand.use_tool except [surface.lift, surface.press_key]
+
 // The player's village is set aside before it's replaced, unless a tool is changing it in plain
 // view.
 claim before aside.put(village, _) { village == town.showing.mine }
@@ -80,11 +85,6 @@ claim before town.change_to(next) {
       any cell: Cell { next == tool.applied_to(town.showing.mine, cell) }
     })
 }
-
-// Only the menu, or a press on the village, does that. A hover, a timer or a link never does.
-claim never uses town.start_from except [VillageMenu]
-claim never uses town.build except [hand.use_tool]
-claim never uses hand.use_tool except [surface.lift, surface.press_key]
 
 // A copied link holds the village that's showing.
 claim before sharing.copy_to_clipboard(link) { leads_to(link, town.showing.village) }

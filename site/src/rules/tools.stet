@@ -29,9 +29,10 @@ pub const no_room = "There's no room here for a cottage under the chimney."
 
 pub fn Tool.lacks_room(self, village: Village, cell: Cell) -> Bool {
   // This is the one way for a building tool to do nothing in the open air.
-  claim result == (self is :house | :chimney
-    and village.at(cell.column, cell.row) == :air
-    and @applied_to(village, cell) == village)
+  claim result
+    == (self is :house | :chimney
+      and village.at(cell.column, cell.row) == :air
+      and @applied_to(village, cell) == village)
 
   plot = village.plots[cell.column]
   self == :chimney and not plot.has_house() and plot.ground <= cell.row <= plot.ground + 1
