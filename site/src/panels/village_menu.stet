@@ -40,5 +40,7 @@ pub view VillageMenu() {
 fn describe(village: Village) -> Text {
   houses = village.plots.count(plot => plot.has_house()).with_noun("house", "houses")
   notes = notes_of(village).size.with_noun("note", "notes")
-  "The {village.hill.name}, {houses}, {notes}"
+  counts = "The {village.hill.name}, {houses}, {notes}"
+  bars = village.song.bars.size
+  if bars == 0 { counts } else { "{counts}, {bars.with_noun("bar", "bars")}" }
 }

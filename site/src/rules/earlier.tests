@@ -1,4 +1,4 @@
-import ./sketch { crowded, sketch }
+import ./sketch { crowded, four_bars, sketch }
 import ./village { Cell, Column, Hill }
 
 // A slope whose one note has this length.
@@ -32,6 +32,14 @@ test "a bare hill or a ready-built village is set aside only once it's been chan
   village.put_roof(Cell { column: 0, row: 14 })
   earlier.set_aside(village, none)
   expect earlier.villages == [village]
+}
+
+test "a song makes a village a different one, and never a bare or unchanged one" {
+  plain = each(Village(:knoll), preset(:saddle))
+  (long, short) = (plain.with_song(four_bars), plain.with_song(four_bars.edited(:delete(2))))
+  var earlier = listing([])
+  for village in [long, short, plain] { earlier.set_aside(village, none) }
+  expect earlier.villages == [short, long] and Earlier.parse(earlier.write()) == earlier
 }
 
 test "any list reads back as it was written" (built: List<(Hill, List<Cell>, List<Cell>)>) {

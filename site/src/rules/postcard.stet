@@ -1,16 +1,41 @@
 // A village as one word, to save or to put in a link. It's the hill's name, a dash, and then two
 // hex digits for each plot, which are its storeys and its chimney's height.
+//
+// A song goes after the hill's name and a dot. Each bar is four digits in base 32, which are its
+// beats and then its lengths, filled out with zeros. The song comes before the plots, since a link
+// that lost its end could otherwise pass for a shorter song, or for none.
+import ./song { Bar, Beats, Song, max_bars }
+import ./strings { Length }
 import ./village { Cell, Hill, Plot, Row, Village, columns }
 
 pub spec fn spells(text: Str, village: Village) -> Bool {
-  (name, some(digits)) = text.cut('-') else return false
+  (head, some(digits)) = text.cut('-') else return false
+  (name, score) = head.cut('.')
   name == village.hill.name
+    and (if score is some(bars) {
+      spells_song(bars, village.song)
+    } else {
+      village.song == Song {}
+    })
     and digits.size == 2 * columns
     and every column in 0..columns { spells_plot(digits, column, village.plots[column]) }
 }
 
 spec fn spells_plot(digits: Str, column: Int, plot: Plot) -> Bool {
   digit_of(digits[2 * column]) == plot.storeys and digit_of(digits[2 * column + 1]) == plot.chimney
+}
+
+spec fn spells_song(digits: Str, song: Song) -> Bool {
+  song.bars.size > 0
+    and digits.size == 4 * song.bars.size
+    and every place in 0..song.bars.size { spells_bar(digits, 4 * place, song.bars[place]) }
+}
+
+spec fn spells_bar(digits: Str, at: Int, bar: Bar) -> Bool {
+  digit_of(digits[at]) == bar.beats
+    and digit_of(digits[at + 1]) == (bar.lengths.get(0) else 0)
+    and digit_of(digits[at + 2]) == (bar.lengths.get(1) else 0)
+    and digit_of(digits[at + 3]) == (bar.lengths.get(2) else 0)
 }
 
 pub fn write(village: Village) -> Text {
@@ -24,8 +49,34 @@ pub fn write(village: Village) -> Text {
     digits.add(plot.storeys.hex(1) + plot.chimney.hex(1))
   }
 
-  proof cut_join(village.hill.name, '-', digits)
-  "{village.hill.name}-{digits}"
+  var head = Text(village.hill.name)
+  if not village.song.bars.is_empty() { head.add(".{write_song(village.song)}") }
+  proof cut_join(head, '-', digits)
+  "{head}-{digits}"
+}
+
+fn write_song(song: Song) -> Text {
+  claim song.bars.is_empty() or spells_song(result, song)
+  claim not result.has('-')
+
+  var digits = ""
+  for place, bar in song.bars {
+    invariant digits.size == 4 * place and not digits.has('-')
+    invariant every done in 0..place { spells_bar(digits, 4 * done, song.bars[done]) }
+
+    digits.push(base_32(bar.beats))
+    digits.push(base_32(bar.lengths.get(0) else 0))
+    digits.push(base_32(bar.lengths.get(1) else 0))
+    digits.push(base_32(bar.lengths.get(2) else 0))
+  }
+
+  digits
+}
+
+fn base_32(number: Int) -> u8 {
+  require 0 <= number < 32
+
+  u8(if number < 10 { '0' + number } else { 'a' + number - 10 })
 }
 
 pub fn parse(text: Str) -> Village? {
@@ -35,9 +86,11 @@ pub fn parse(text: Str) -> Village? {
     if spells(text, meant) { result == meant }
   }
 
-  (name, some(digits)) = text.cut('-') else return none
+  (head, some(digits)) = text.cut('-') else return none
+  (name, score) = head.cut('.')
   if digits.size != 2 * columns { return none }
-  var village = Village(try Hill.from_name(name))
+  song = if score is some(bars) { try parse_song(bars) } else { Song {} }
+  var village = Village(try Hill.from_name(name)).with_song(song)
   for column in 0..columns {
     invariant every done in 0..column { spells_plot(digits, done, village.plots[done]) }
 
@@ -56,6 +109,32 @@ pub fn parse(text: Str) -> Village? {
   village
 }
 
+fn parse_song(digits: Str) -> Song? {
+  claim if result is some(song) { spells_song(digits, song) }
+  claim every meant: Song {
+    if spells_song(digits, meant) { result == meant }
+  }
+
+  if digits.size % 4 != 0 or not (1 <= digits.size / 4 <= max_bars) { return none }
+  var bars = List<Bar>()
+  for place in 0..digits.size / 4 { bars.push(try parse_bar(digits, 4 * place)) }
+  Song { bars }
+}
+
+fn parse_bar(digits: Str, at: Size) -> Bar? {
+  beats = try Beats.of(try digits[at].to_digit(32))
+  bass = try digits[at + 1].to_digit(32)
+  middle = try digits[at + 2].to_digit(32)
+  top = try digits[at + 3].to_digit(32)
+  if (middle > 0 and middle >= bass) or (top > 0 and top >= middle) { return none }
+
+  var lengths = List<Length>()
+  if bass > 0 { lengths.push(try Length.of(bass)) }
+  if middle > 0 { lengths.push(middle) }
+  if top > 0 { lengths.push(top) }
+  Bar { lengths, beats }
+}
+
 pub spec fn leads_to(link: Str, village: Village) -> Bool {
   link.cut('#').1 is some(text) and spells(text, village)
 }
@@ -70,3 +149,9 @@ pub fn link_to(village: Village, address: Str) -> Text {
 
 // Every village comes back just as it was, from storage or from a link.
 pub proof fn reads_back(village: Village) { claim parse(write(village)) == village }
+
+// A link that has lost any of its end is refused, so it never opens with less of its song.
+pub proof fn refuses_a_cut(village: Village, size: Size) {
+  require size < write(village).size
+  claim every other: Village { not spells(write(village)[..size], other) }
+}

@@ -1,11 +1,13 @@
-import ./sketch { crowded, sketch }
+import ./presets { preset }
+import ./sketch { crowded, four_bars, sketch }
 
 test "any village reads back as it was written" (
   hill: Hill,
   roofs: List<Cell>,
   chimneys: List<Cell>,
+  song: Song,
 ) {
-  village = crowded(hill, roofs, chimneys)
+  village = crowded(hill, roofs, chimneys).with_song(song)
   expect parse(write(village)) == village
 }
 
@@ -26,4 +28,25 @@ test "a damaged or impossible village is refused" {
     "knoll-a4",
   )
   expect parse(start + "00".repeat(30)) is none
+}
+
+const hollow = "00600040100050100045400010320040001020003000300030500050007000"
+
+test "a song has its own format, and a village without one has the link that it always had" {
+  expect write(preset(:saddle)) == "saddle-{hollow}"
+  expect write(preset(:saddle).with_song(four_bars)) == "saddle.4f931k0020008g30-{hollow}"
+}
+
+test "a village with a song is refused wherever it's cut off" {
+  longest = Song { bars: List.filled(32, Bar { lengths: [30, 29, 1], beats: 8 }) }
+  village = preset(:saddle).with_song(each(four_bars, longest))
+  text = write(village)
+  expect parse(text) == village
+  for size in 0..text.size { expect parse(text[..size]) is none }
+}
+
+test "a damaged or impossible song is refused" {
+  score = each("", "400", "3000", "0000", "4v00", "4990", "4390", "4030", "4903", "4é0", "4.00")
+  expect parse("saddle.{score}-{hollow}") is none
+  expect parse("saddle.{"4000".repeat(33)}-{hollow}") is none
 }

@@ -1,4 +1,5 @@
 // Helpers that build villages for tests.
+import ./song { Bar, Song }
 import ./village { Cell, Column, Hill, Row, Village }
 
 // Each roof and each chimney's top is given as (column, row).
@@ -19,4 +20,14 @@ pub fn crowded(hill: Hill, roofs: [Cell], chimneys: [Cell]) -> Village {
   for cell in roofs { village.put_roof(Cell { ..cell, row: 5 + cell.row % 4 }) }
   for cell in chimneys { village.put_chimney(cell) }
   village
+}
+
+// The ticket's song, which is written for Harp Hollow.
+pub const four_bars = Song {
+  bars: [
+    Bar { lengths: [15, 9, 3], beats: 4 },
+    Bar { lengths: [20], beats: 1 },
+    Bar { lengths: [], beats: 2 },
+    Bar { lengths: [16, 3], beats: 8 },
+  ],
 }

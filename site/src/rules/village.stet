@@ -1,5 +1,6 @@
 // The village is a grid that's seen from the side. Columns count from the left, and rows from the
 // bottom. Each column is one plot of the hill, with room for one house.
+import ./song { Song }
 
 pub const columns = 31
 pub const rows = 15
@@ -34,14 +35,21 @@ pub table ground_heights(hill: Hill) -> List<Row> {
   :slope  => [1, 1, 1, 1, 1, 1, 2, 2, 2, 2, 2, 3, 3, 3, 3, 4, 4, 4, 4, 5, 5, 5, 6, 6, 6, 7, 7, 7, 8, 8, 8]
 }
 
-pub type Village { pub readonly hill: Hill, pub readonly plots: List<Plot> }
+pub type Village { pub readonly hill: Hill, pub readonly plots: List<Plot>, pub readonly song: Song }
   claim @plots.size == columns
 
   // So the hill's name is enough to save its shape.
   claim every column in 0..columns { @plots[column].ground == ground_heights(@hill)[column] }
 
 pub fn Village.new(hill: Hill) -> Village {
-  Village { hill, plots: ground_heights(hill).map(ground => Plot { ground }) }
+  Village { hill, plots: ground_heights(hill).map(ground => Plot { ground }), song: Song {} }
+}
+
+pub fn Village.with_song(self, song: Song) -> Village {
+  // Writing a song never changes a building.
+  claim result.song == song and result.hill == @hill and result.plots == @plots
+
+  Village { ..self, song }
 }
 
 pub fn Village.at(self, column: Column, row: Int) -> Filling {
@@ -108,9 +116,10 @@ pub fn Village.take_down(edit self, cell: Cell) {
   }
 }
 
-// Work on one plot never harms a neighbor, and never moves the hill.
+// Work on one plot never harms a neighbor, and never moves the hill or changes the song.
 pub spec fn changes_only(before: Village, after: Village, column: Column) -> Bool {
   after.hill == before.hill
+    and after.song == before.song
     and after.plots[column].ground == before.plots[column].ground
     and every other in 0..columns { other == column or after.plots[other] == before.plots[other] }
 }
