@@ -1,5 +1,5 @@
 import test_tabs { css, open_tab, wait }
-import ./player { Silence, caption, choose, click_cell, heard, lengths, open_calm }
+import ./player { Silence, caption, choose, click_cell, heard, lengths, link, open_calm }
 import ./rules/chords { concert_in }
 import ./rules/postcard
 import ./rules/presets { preset }
@@ -24,6 +24,15 @@ test "the programme lists the simplest chords, and plucks one that's picked" {
   tab.click(css(".chord", showing: "4:3:1"))
   wait(1s)
   expect heard(:plucked) == [20, 15, 5]
+}
+
+test "a card names a major or minor chord, and calls a single note a solo" {
+  tab = open_calm()
+  choose(tab, "Start from Bellwether Knoll")
+  expect tab.texts(css(".chord")).filter(card => card.contains("m")) == ["6:5:4 E4 G4 B4 E minor"]
+  expect tab.texts(css(".chord")).has("7:6:4 C♯4 E4 B4")
+  tab.visit(link)
+  expect tab.texts(css(".chord")) == ["Solo E5"]
 }
 
 test "the residents play the programme, come home to its first chord, and go to bed" {

@@ -18,3 +18,4 @@ li { margin: 0 }
 .chord[aria-current=true] { border-color: var(--gold); box-shadow: 0 0 18px #ffd27a40, inset 0 0 24px #ffd27a20 }
 strong { color: var(--cream); font: 600 1.35rem var(--font-heading); letter-spacing: .1em }
 .names { word-spacing: .3em }
+small { color: var(--gold) }

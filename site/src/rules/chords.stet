@@ -1,5 +1,6 @@
 // How the villagers choose the evening's chords.
 import ./harmony { complexity }
+import ./naming { chord_name }
 import ./strings { Length, Span, is_real_note, notes_of }
 import ./village { Village }
 
@@ -32,6 +33,10 @@ pub fn Chord.notes(self) -> List<Span> {
 }
 
 pub fn Chord.lengths(self) -> List<Length> { @notes().map(note => note.length()) }
+
+pub fn Chord.name(self) -> Text? {
+  chord_name([@bass.length(), @middle.length(), @top.length()])
+}
 
 spec fn is_triad(chord: Chord) -> Bool {
   chord.bass.length() > chord.middle.length() > chord.top.length()
@@ -163,6 +168,21 @@ fn choose_chords(notes: [Span]) -> List<Chord> {
   }
 
   triads
+}
+
+// Each named chord that the notes can make, once, on its simplest lengths. The simplest is first.
+pub fn named_chords(notes: [Span]) -> List<Chord> {
+  choices = one_of_each_length(notes)
+  var named = choices.flat_map(bass => triads_over(bass, choices))
+  named.retain(chord => chord.name() is not none)
+  named.sort_by(chord => chord.rank())
+
+  var simplest = List<Chord>()
+  for chord in named {
+    if not simplest.any(other => other.name() == chord.name()) { simplest.push(chord) }
+  }
+
+  simplest
 }
 
 proof fn twins_change_nothing(chord: Chord, choices: [Span], notes: [Span]) {

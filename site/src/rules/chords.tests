@@ -1,4 +1,6 @@
 import ./harmony { note_name }
+import ./presets { preset }
+import ./village { Hill }
 
 fn notes_with(lengths: [Length]) -> List<Span> {
   List.filled_by(lengths.size, i => Span { row: i % 15, left: 0, right: lengths[i] })
@@ -36,8 +38,8 @@ test "of two chords that are equally simple, the one with the longer notes wins"
   expect chosen([2, 4, 6, 12]) == [[12, 6, 4], [6, 4, 2]]
 }
 
-// This scores every triad, and goes down them in order, skipping a bass that it has had.
-fn slow_concert(lengths: [Length]) -> List<(Int, List<Length>)> {
+// Every triad's score, and then its lengths negated, so that sorting puts the best first.
+fn ranked_triads(lengths: [Length]) -> List<(Int, Int, Int, Int)> {
   var scored = List<(Int, Int, Int, Int)>()
   for a in lengths {
     for b in lengths.filter(b => b < a) {
@@ -47,8 +49,13 @@ fn slow_concert(lengths: [Length]) -> List<(Int, List<Length>)> {
     }
   }
 
+  scored.sorted()
+}
+
+// This goes down the triads in order, skipping a bass that it has had.
+fn slow_concert(lengths: [Length]) -> List<(Int, List<Length>)> {
   var concert = List<(Int, List<Length>)>(), basses = Set<Int>()
-  for (score, a, b, c) in scored.sorted() {
+  for (score, a, b, c) in ranked_triads(lengths) {
     if not basses.has(a) and concert.size < 6 { concert.push((score, [-a, -b, -c])) }
     basses.add(a)
   }
@@ -59,4 +66,31 @@ fn slow_concert(lengths: [Length]) -> List<(Int, List<Length>)> {
 test "the concert is the one that a search of every triad finds" (lengths: List<Length>) {
   triads = choose_chords(notes_with(lengths)).filter(chord => chord.notes().size == 3)
   expect triads.map(chord => (chord.complexity(), chord.lengths())) == slow_concert(lengths)
+}
+
+fn offered(notes: [Span]) -> List<(Text, List<Length>)> {
+  named_chords(notes).map(chord => (chord.name() else panic("it has no name"), chord.lengths()))
+}
+
+test "each ready-built village holds the named chords that the ticket lists" {
+  expect offered(notes_of(preset(:saddle)))
+    == [("A minor", [15, 9, 3]), ("C major", [15, 5, 3]), ("E minor", [20, 8, 6])]
+  expect offered(notes_of(preset(:knoll)))
+    == [("C major", [15, 10, 6]), ("E minor", [10, 6, 4]), ("A minor", [18, 15, 6])]
+  expect offered(notes_of(preset(:slope))) == [("E minor", [5, 4, 3])]
+  expect offered(notes_of(Village(each(Hill.saddle, :knoll, :slope)))).is_empty()
+}
+
+// Few lengths belong to a named chord, so the test picks among those that do.
+const tuneful: List<Length> = [1, 2, 3, 4, 5, 6, 8, 9, 10, 12, 15, 16, 18, 20, 24, 25, 30]
+
+test "the named chords are those that a search of every triad finds" (picks: List<u8>) {
+  lengths = picks.map(pick => tuneful[Int(pick) % tuneful.size])
+  var expected = List<(Text, List<Length>)>()
+  for (_, a, b, c) in ranked_triads(tuneful.filter(length => lengths.has(length))) {
+    name = chord_name([-a, -b, -c]) else continue
+    if expected.all(other => other.0 != name) { expected.push((name, [-a, -b, -c])) }
+  }
+
+  expect offered(notes_with(lengths)) == expected
 }
