@@ -1,4 +1,4 @@
-import test_tabs { css, open_tab }
+import test_tabs { css, open_tab, wait }
 import ./player {
   aim, caption, click_cell, earlier_villages, lengths, link, notices, open_six, opening_lengths,
 }
@@ -78,6 +78,21 @@ test "a tap where a chimney has no room says so too" {
   tab.finger_down(css("#village"), 80.0, 526.0)
   tab.finger_up()
   expect notices(tab).any(text => text.starts_with(no_room)) and lengths(tab) == "3"
+}
+
+test "a notice that comes again shows once, as the newest, and has its full time" {
+  tab = open_tab(link)
+  tab.click("Chimney")
+  for _ in 0..3 { click_cell(tab, 1, 2) }
+  expect notices(tab).size == 2 and notices(tab)[0].starts_with(no_room)
+  for _ in 0..3 { tab.visit("/#slope-1000") }
+  wait(4s)
+  click_cell(tab, 1, 2)
+  expect notices(tab).size == 3 and notices(tab)[0].starts_with(no_room)
+  wait(4s)
+  expect notices(tab).size == 2 and notices(tab)[0].starts_with(no_room)
+  wait(3s)
+  expect notices(tab).is_empty()
 }
 
 // The keys climb three plots: one that's bare, one with a house, and one with a chimney as well.

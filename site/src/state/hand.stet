@@ -1,8 +1,8 @@
 // The player's tool, and where it's aimed.
-import widgets/toasts
 import ../rules/strings { Span }
 import ../rules/tools { Change, Tool, no_room }
 import ../rules/village { Cell, Village, columns, rows }
+import ./notices
 import ./ringing
 import ./town
 
@@ -50,7 +50,7 @@ pub fn use_tool() {
   if @aimed_note is some(note) { ringing.strum([note]) }
 
   // The caption says this too, but only while there's an aim, and a finger's goes as it lifts.
-  if @lacks_room { toasts.show(no_room) }
+  if @lacks_room { notices.show(no_room) }
   after = @proposal else return
   gained = Change.between(town.village, after).gained
   town.build(after)

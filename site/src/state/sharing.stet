@@ -1,8 +1,8 @@
 // A link holds a whole village after its #, so sharing one needs no server.
 import browser
 import router
-import widgets/toasts
 import ../rules/postcard
+import ./notices
 import ./town
 
 pub fn copy_link() {
@@ -14,9 +14,9 @@ action copy_to_clipboard(link: Text) {
   skip if running
 
   if await Clipboard.write(link) {
-    toasts.show("Copied a link to this village.", kind: :success)
+    notices.show("Copied a link to this village.", kind: :success)
   } else {
-    toasts.show("This browser wouldn’t copy the link.", kind: :error)
+    notices.show("This browser wouldn’t copy the link.", kind: :error)
   }
 }
 
@@ -27,15 +27,15 @@ task open_link {
   if postcard.parse(router.fragment()) is some(village) {
     town.visit(village)
     if town.showing.is_shared {
-      toasts.show(
+      notices.show(
         "This is a shared village. Building here sets yours aside, and Undo goes back.",
         duration: 10s,
       )
     } else {
-      toasts.show("That link holds your own village.")
+      notices.show("That link holds your own village.")
     }
   } else {
-    toasts.show("That link doesn’t hold a village.", kind: :error)
+    notices.show("That link doesn’t hold a village.", kind: :error)
   }
 
   // Otherwise a reload would hide whatever has been built since.
