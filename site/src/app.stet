@@ -2,6 +2,7 @@ import widgets/toasts { ToastList }
 import widgets/tooltips { Tooltips }
 import ./panels/masthead { Masthead }
 import ./panels/programme { Programme }
+import ./panels/song_sheet { SongSheet }
 import ./panels/string_list { StringList }
 import ./panels/toolbar { Toolbar }
 import ./panels/village_menu { VillageMenu }
@@ -9,6 +10,7 @@ import ./rules/chords { concert_in }
 import ./rules/postcard { leads_to, spells }
 import ./rules/presets { preset }
 import ./rules/showing { Showing }
+import ./rules/song { Edit }
 import ./rules/strings { is_real_note }
 import ./rules/tools { Tool }
 import ./rules/village { Cell, Hill, Village }
@@ -23,6 +25,7 @@ import ./state/evening
 import ./state/hand
 import ./state/sharing
 import ./state/town
+import ./state/writing
 
 with Speaker = Synth {}
 
@@ -60,30 +63,33 @@ claim never uses Showing.own except [town.load, town.change_to]
 claim never uses town.change_to except [town.build, town.start_from]
 
 claim before town.build(next) {
-  next != town.showing.village and any tool: Tool {
-    any cell: Cell { next == tool.applied_to(town.showing.village, cell) }
-  }
+  next != town.showing.village and is_one_step(town.showing.village, next)
+}
+
+// A tool has been used once, or the song has had one edit.
+spec fn is_one_step(before: Village, after: Village) -> Bool {
+  (any tool: Tool { any cell: Cell { after == tool.applied_to(before, cell) } })
+    or any change: Edit { after == before.with_song(before.song.edited(change)) }
 }
 
 claim before town.start_from(next) {
   aside.villages.has(next) or any hill: Hill { next == Village(hill) or next == preset(hill) }
 }
 
-// Only the menu, or a press on the village, does that. A hover, a timer or a link never does.
+// Only the menu, a press on the village or the song's panel does that. A hover, a timer or a link
+// never does.
 claim never uses town.start_from except [VillageMenu]
-claim never uses town.build except [hand.use_tool]
+claim never uses town.build except [hand.use_tool, writing.make]
 claim never uses hand.use_tool except [surface.lift, surface.press_key]
+claim never uses writing.make except [SongSheet]
 
-// The player's village is set aside before it's replaced, unless a tool is changing it in plain
-// view.
+// The player's village is set aside before it's replaced, unless they're changing it in plain view.
 claim before aside.put(village, _) { village == town.showing.mine }
 
 claim before town.change_to(next) {
   aside.put called
     or next == town.showing.mine
-    or (not town.showing.is_shared and any tool: Tool {
-      any cell: Cell { next == tool.applied_to(town.showing.mine, cell) }
-    })
+    or (not town.showing.is_shared and is_one_step(town.showing.mine, next))
 }
 
 // A copied link holds the village that's showing.
@@ -100,6 +106,7 @@ view Page() {
     <Stage/>
     <Toolbar/>
     <div class="panels">
+      <SongSheet/>
       <Programme/>
       <StringList/>
     </div>

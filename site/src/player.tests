@@ -59,6 +59,40 @@ pub const six = "The knoll, 2 houses, 1 note"
 // Two cottages that stand three plots apart.
 pub const link = "/#slope-10000010" + "00".repeat(27)
 
+// Uses Remove by the keys, which need no Chromium. The first arrow aims at column 15, row 7.
+pub fn take_down(tab: BrowserTab, column: Int, row: Int) { use_at(tab, "Remove", column, row) }
+
+pub fn use_at(tab: BrowserTab, tool: Str, column: Int, row: Int) {
+  tab.click(tool)
+  tab.press_in(css("#village"), "up")
+  for _ in 0..(column - 15).abs() { tab.press(if column < 15 { "left" } else { "right" }) }
+  for _ in 0..(row - 7).abs() { tab.press(if row < 7 { "down" } else { "up" }) }
+  tab.press("enter")
+  tab.press("escape")
+}
+
+// Writes the ticket's song in Harp Hollow, in ten edits.
+pub fn open_song() -> BrowserTab {
+  tab = open_calm()
+  for label in [
+    "A minor (15, 9, 3)", "Add a bar", "20 G2", "1 beat", "Add a bar", "2 beats", "Add a bar",
+    "16 B2", "3 E5", "8 beats",
+  ] {
+    tab.click(label)
+  }
+
+  tab
+}
+
+pub const song_bars: List<Text> = [
+  "Bar 1 15 9 3 A minor 4 beats", "Bar 2 20 1 beat", "Bar 3 Rest 2 beats", "Bar 4 16 3 8 beats",
+]
+
+pub fn bars(tab: BrowserTab) -> List<Text> { tab.texts(css(".bar")) }
+
+// The first bar is number 1.
+pub fn pick_bar(tab: BrowserTab, number: Int) { tab.click(css("#bar-{number - 1}")) }
+
 // The lengths that are written on the notes that match, as in "8 20".
 pub fn lengths(tab: BrowserTab, selector: Str = ".note:not(.planned)") -> Text {
   tab.texts(css("{selector} .name")).map(label => Text(label.cut(' ').0)).join(" ")

@@ -16,8 +16,9 @@ pub var showing = load()
 pub var history = undo.History<Showing>.new()
 pub live village = @showing.village
 pub live notes = notes_of(@village)
+pub live song = @village.song
 
-// Takes what a tool has made of the village that's showing.
+// Takes what a tool, or an edit to the song, has made of the village that's showing.
 pub fn build(next: Village) {
   if @showing.is_shared and next != @showing.mine { aside.put(@showing.mine, none) }
   change_to(next)

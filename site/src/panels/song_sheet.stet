@@ -1,0 +1,78 @@
+// The player's song, and the ways to add to it.
+import icons { Icon }
+import widgets/list_keys
+import ../rules/chords { Chord, named_chords }
+import ../rules/naming { chord_name }
+import ../rules/song { Bar }
+import ../rules/strings { Length }
+import ../scene/harp { hue }
+import ../state/town
+import ../state/writing
+import ./bar_editor { BarEditor }
+
+pub view SongSheet() {
+  live offers = named_chords(town.notes)
+
+  <section class="song" aria-labelledby="your-song" tabindex="-1">
+    <h2 id="your-song">"Your song"</h2>
+    if town.song.bars.is_empty() {
+      <p class="muted">"Add a bar or a chord, and the residents will bow it after dusk."</p>
+    } else {
+      <p class="muted">"Pick a bar to hear it or change it."</p>
+    }
+    <div class="additions">
+      <button on.click={writing.make(:append(Bar {}))}><Icon name={icons.plus}/>"Add a bar"</button>
+      for chord in @offers key chord.name() { <Offer chord={chord}/> }
+    </div>
+    <div class="bars">
+      for place, bar in town.song.bars key place { <BarButton place={place} bar={bar}/> }
+      if writing.picked is some(place) and town.song.bars.get(place) is some(bar) {
+        <div class="editing" style.--place="{place}"><BarEditor place={place} bar={bar}/></div>
+      }
+    </div>
+  </section>
+}
+
+view Offer(chord: Chord) {
+  <button class="offer" on.click={writing.make(:append(Bar { lengths: chord.lengths() }))}>
+    <Icon name={icons.plus}/>
+    {chord.name() else ""}
+    <small>" ({listed(chord.lengths())})"</small>
+  </button>
+}
+
+view BarButton(place: Size, bar: Bar) {
+  live needs = bar.needs(town.notes)
+
+  <button
+    id="bar-{place}"
+    class="plain bar"
+    class.lacking={not @needs.is_empty()}
+    style.--place="{place}"
+    aria-pressed={writing.picked == place}
+    on.click={writing.pick(place)}
+    on.keydown={move_focus(place, event)}
+  >
+    <small class="place"><span class="sr-only">"Bar "</span> "{place + 1}"</small>
+    <strong>
+      if bar.lengths.is_empty() { " Rest" }
+      for length in bar.lengths {
+        <span style.color="oklch(0.84 0.11 {hue(length)})">" {length}"</span>
+      }
+    </strong>
+    if chord_name(bar.lengths) is some(name) { <small class="chord-name">" {name}"</small> }
+    <small>" {bar.beats.with_noun("beat", "beats")}"</small>
+    if not @needs.is_empty() { <small class="needs">" Needs {listed(@needs)}"</small> }
+  </button>
+}
+
+// Tab stops at every bar, so these keys are the short way through a long song.
+fn move_focus(place: Size, event: KeyEvent) {
+  if event.alt or event.ctrl or event.meta { return }
+  move = list_keys.move_for(event.key, :row) else return
+  next = list_keys.item_after(move, place, town.song.bars.size, :stop, _ => true) else return
+  event.prevent_default()
+  Window.focus("bar-{next}")
+}
+
+fn listed(lengths: [Length]) -> Text { lengths.map(length => "{length}").join(", ") }

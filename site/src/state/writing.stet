@@ -1,0 +1,32 @@
+// Writing the song, and the bar that's being worked on.
+import ../rules/song { Edit }
+import ./notices
+import ./ringing
+import ./town
+
+// Undo or another tab may take this bar away, and then none shows as picked.
+pub var picked: Size? = none
+
+pub fn pick(place: Size) { @picked = place }
+
+pub fn make(change: Edit) {
+  town.catch_up()
+  ringing.wake_sound()
+  if town.song.refusal(change) is some(reason) {
+    notices.show(reason)
+    return
+  }
+
+  next = town.village.with_song(town.song.edited(change))
+  if next != town.village { town.build(next) }
+
+  last = max(town.song.bars.size - 1, 0)
+  match change {
+    :append(_) => pick(last)
+    :alter(place, :put_in(_) | :take_out(_)) => pick(place)
+    :alter(_, :last_for(_)) => {}
+    :move_earlier(place) => @picked = max(place - 1, 0)
+    :move_later(place) => @picked = min(place + 1, last)
+    :delete(place) => @picked = min(place, last)
+  }
+}
