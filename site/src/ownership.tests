@@ -1,10 +1,11 @@
 // Compares what the page shows and keeps with a plain list of the villages that it has shown.
 import random
 import test_tabs { BrowserTab, css, open_blank_tab, open_tab, wait }
-import ./player { Silence, choose, earlier_villages, lengths, notice, pick_earlier }
+import ./player { Silence, choose, earlier_villages, lengths, notice, pick_bar, pick_earlier }
 import ./rules/postcard
 import ./rules/presets { preset, village_name }
-import ./rules/sketch { crowded, sketch }
+import ./rules/sketch { crowded, four_bars, sketch }
+import ./rules/song { Bar, Song }
 import ./rules/strings { notes_of }
 import ./rules/tools { Tool }
 import ./rules/village { Cell, Hill, Village }
@@ -15,7 +16,12 @@ with test_tabs, Speaker = Silence {}
 type Cells = List<Cell> where it.size <= 8
 
 // What a link or another tab brings. It's often a village that the page also knows some other way.
-type Source = menu(Hill) | built(hill: Hill, roofs: Cells, chimneys: Cells) | in_history(u8) | kept
+type Source =
+  | menu(Hill)
+  | with_song(Hill)
+  | built(hill: Hill, roofs: Cells, chimneys: Cells)
+  | in_history(u8)
+  | kept
 
 type Step =
   | open_link(Source)
@@ -25,6 +31,8 @@ type Step =
   | start_bare(Hill)
   | pick_earlier(u8)
   | use(Tool)
+  | add_bar
+  | delete_first_bar
   | undo
   | redo
   | listen
@@ -47,6 +55,7 @@ fn Model.is_shared(self) -> Bool { @trail[@at].opened_over is not none }
 fn Model.find(self, source: Source) -> Village {
   match source {
     :menu(hill) => preset(hill)
+    :with_song(hill) => preset(hill).with_song(four_bars)
     :built(hill, roofs, chimneys) => crowded(hill, roofs, chimneys)
     :in_history(place) => @trail[Int(place) % @trail.size].village
     :kept => @kept
@@ -84,6 +93,26 @@ fn Model.choose(edit self, village: Village) {
   @make_mine(village)
 }
 
+fn Model.build(edit self, built: Village) {
+  if built == @shown() { return }
+  if @is_shared() and built != @kept { @set_aside(none) }
+  @make_mine(built)
+}
+
+fn with_rest(village: Village) -> Village {
+  bars = village.song.bars
+  if bars.size == 32 {
+    village
+  } else {
+    village.with_song(Song { bars: bars + [Bar { beats: 4 }] })
+  }
+}
+
+fn without_first_bar(village: Village) -> Village {
+  bars = village.song.bars
+  if bars.is_empty() { village } else { village.with_song(Song { bars: bars[1..] }) }
+}
+
 fn Model.start_over(edit self, kept: Village) { self = Model { ..Model(kept), earlier: @earlier } }
 
 // Another tab has kept this village. A shared one stays in view, one step after it.
@@ -104,12 +133,9 @@ fn Model.follow(edit self, step: Step) {
     :pick_earlier(place) => if not @earlier.is_empty() {
       @choose(copy @earlier[Int(place) % @earlier.size])
     }
-    :use(tool) => {
-      built = tool.applied_to(@shown(), middle)
-      if built == @shown() { return }
-      if @is_shared() and built != @kept { @set_aside(none) }
-      @make_mine(built)
-    }
+    :use(tool) => @build(tool.applied_to(@shown(), middle))
+    :add_bar => @build(with_rest(@shown()))
+    :delete_first_bar => @build(without_first_bar(@shown()))
     :undo => @at = max(@at - 1, 0)
     :redo => @at = min(@at + 1, @trail.size - 1)
     :listen | :open_broken_link | :copy_link => {}
@@ -124,7 +150,10 @@ fn as_stored(village: Village) -> Text { "\"{postcard.write(village)}\"" }
 
 fn as_listed(village: Village) -> Text {
   houses = village.plots.count(plot => plot.storeys > 0).with_noun("house", "houses")
-  "The {village.hill.name}, {houses}, {notes_of(village).size.with_noun("note", "notes")}"
+  notes = notes_of(village).size.with_noun("note", "notes")
+  bars = village.song.bars.size
+  "The {village.hill.name}, {houses}, {notes}"
+    + if bars > 0 { ", {bars.with_noun("bar", "bars")}" } else { "" }
 }
 
 fn perform(tab: BrowserTab, step: Step, model: Model) {
@@ -145,9 +174,15 @@ fn perform(tab: BrowserTab, step: Step, model: Model) {
       tab.click(tool.label)
       for key in ["up", "enter", "escape"] { tab.press_in(css("#village"), key) }
     }
+    :add_bar => tab.click("Add a bar")
+    :delete_first_bar => if not model.shown().song.bars.is_empty() {
+      pick_bar(tab, 1)
+      tab.click("Delete")
+    }
     :undo => tab.press("ctrl+z")
     :redo => tab.press("ctrl+shift+z")
     :listen => {
+      if not model.shown().song.bars.is_empty() { pick_bar(tab, 1) }
       tab.press("e")
       wait(6s)
     }
@@ -182,9 +217,12 @@ fn expect_no_loss(
 
   if after.kept == before.kept or after.earlier.has(before.kept) { return }
   is_tool_work = Tool.all.any(tool => tool.applied_to(before.kept, middle) == after.kept)
+  is_song_work =
+    after.kept == with_rest(before.kept) or after.kept == without_first_bar(before.kept)
   expect is_from_menu(before.kept)
     or step is :undo | :other_tab(_)
     or (step is :use(_) | :redo and is_tool_work and not was_shared)
+    or (step is :add_bar | :delete_first_bar | :redo and is_song_work and not was_shared)
     or (step is :redo and pushed_off.has(before.kept))
 }
 
@@ -211,6 +249,7 @@ fn compare(steps: [Step], listed: Int = 0, is_frozen: Bool = false) {
     model.follow(step)
     expect lengths(tab) == notes_of(model.shown()).map(note => "{note.length()}").join(" ")
     expect tab.count(css(".house")) == model.shown().plots.count(plot => plot.storeys > 0)
+    expect tab.count(css(".bar")) == model.shown().song.bars.size
     expect tab.stored(:local, "village") == as_stored(model.kept)
     expect after.earlier == model.earlier
     expect tab.is_disabled("Undo") == (model.at == 0)
@@ -243,9 +282,10 @@ fn long_visit(seed: Int) -> List<Step> {
       :built(hill, cells[..6], cells[6..]),
       :in_history(u8(rng.below(256))),
       :kept,
+      :with_song(hill),
     ]
-    source = sources[rng.below(3)]
-    steps.append(match rng.below(54) {
+    source = sources[rng.below(4)]
+    steps.append(match rng.below(62) {
       0..=17 => [:open_link(source)]
       18..=27 => [:use(Tool.all[rng.below(4)])]
       28..=34 => List.filled(1 + rng.below(8), Step.undo)
@@ -257,6 +297,8 @@ fn long_visit(seed: Int) -> List<Step> {
       47 => [:listen]
       48 => [:reload]
       49..=52 => [:pick_earlier(u8(rng.below(256)))]
+      53..=57 => [:add_bar]
+      58..=60 => [:delete_first_bar]
       else => [:other_tab(source)]
     })
   }
@@ -294,6 +336,11 @@ const openings: List<List<Step>> = [
 test "a tab that missed another's write does just what it would have done if it had heard" {
   set_time_limit(120s)
   missed = Step.other_tab(:built(:saddle, [Cell { column: 9, row: 3 }], []))
-  next = each(Step.undo, :redo, :use(:house), :start_bare(:knoll), :pick_earlier(0))
+  next = each(Step.undo, :redo, :use(:house), :add_bar, :start_bare(:knoll), :pick_earlier(0))
   compare(openings[each(0..openings.size)] + [missed, next, :undo], listed: 1, is_frozen: true)
+}
+
+test "a tab that missed another's song doesn't write over it" {
+  next = each(Step.use(:house), :add_bar, :start_from(:knoll))
+  compare([:other_tab(:with_song(:knoll)), next, :reload], is_frozen: true)
 }
