@@ -10,7 +10,7 @@ import ./rules/chords { concert_in }
 import ./rules/postcard { leads_to, spells }
 import ./rules/presets { preset }
 import ./rules/showing { Showing }
-import ./rules/song { Edit }
+import ./rules/song { Edit, is_whole }
 import ./rules/strings { is_real_note }
 import ./rules/tools { Tool }
 import ./rules/village { Cell, Hill, Village }
@@ -47,9 +47,14 @@ claim never uses voices.pluck except [synth.start_note]
 claim never uses voices.hum except [synth.start_note]
 claim never uses voices.bow except [synth.draw_bows]
 
-// What's bowed is the whole of one of the chords that the villagers have chosen, or else nothing.
+// What's bowed is the whole of the song's bar that's due, or after the song, the whole of one of the
+// chords that the villagers have chosen. Otherwise it's nothing.
 claim before Speaker.bow(notes, _) {
-  notes.is_empty() or any chord in concert_in(town.showing.village) { notes == chord.notes() }
+  notes.is_empty() or if evening.time is :song(place) {
+    town.showing.village.song.bars.get(place) is some(bar) and is_whole(bar, notes)
+  } else {
+    any chord in concert_in(town.showing.village) { notes == chord.notes() }
+  }
 }
 
 // What's kept is the player's own village, even while a shared one is showing.
@@ -99,7 +104,7 @@ view Page() {
   <main
     class="dark"
     class.twilight={evening.time is :dusk | :night}
-    class.starry={evening.time is :concert(_)}
+    class.starry={evening.time.is_dark()}
     on.keydown={press_key(event)}
   >
     <Masthead/>

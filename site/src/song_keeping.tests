@@ -1,4 +1,4 @@
-import test_tabs { BrowserTab, css, open_tab }
+import test_tabs { BrowserTab, css, open_tab, wait }
 import ./player {
   Silence, bars, choose, earlier_villages, lengths, notice, open_song, opening_lengths, pick_bar,
   pick_earlier, six, song_bars, use_at,
@@ -35,7 +35,8 @@ test "a shared song replaces the player's village only once it's edited" {
   // Neither a refusal nor an edit that changes nothing counts as building.
   tab.visit(link)
   pick_bar(tab, 1)
-  for label in ["20 G2", "4 beats", "Earlier"] { tab.click(label) }
+  for label in ["20 G2", "4 beats", "Earlier", "Play the song"] { tab.click(label) }
+  wait(12s)
   tab.reload()
   expect lengths(tab) == "6" and bars(tab).is_empty() and earlier_villages(tab).is_empty()
 

@@ -6,6 +6,7 @@ import ../rules/naming { chord_name }
 import ../rules/song { Bar }
 import ../rules/strings { Length }
 import ../scene/harp { hue }
+import ../state/evening
 import ../state/town
 import ../state/writing
 import ./bar_editor { BarEditor }
@@ -20,7 +21,11 @@ pub view SongSheet() {
     } else {
       <p class="muted">"Pick a bar to hear it or change it."</p>
     }
-    <div class="additions">
+    <div class="actions">
+      <button class="primary" disabled={not evening.can_play_song} on.click={evening.play_song()}>
+        <Icon name={icons.play}/>
+        "Play the song"
+      </button>
       <button on.click={writing.make(:append(Bar {}))}><Icon name={icons.plus}/>"Add a bar"</button>
       for chord in @offers key chord.name() { <Offer chord={chord}/> }
     </div>
@@ -50,6 +55,7 @@ view BarButton(place: Size, bar: Bar) {
     class.lacking={not @needs.is_empty()}
     style.--place="{place}"
     aria-pressed={writing.picked == place}
+    aria-current={evening.time == :song(place)}
     on.click={writing.pick(place)}
     on.keydown={move_focus(place, event)}
   >

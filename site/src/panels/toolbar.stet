@@ -91,6 +91,12 @@ fn news() -> Text? {
     return "The residents play {names} ({ratio(chord.lengths())})."
   }
 
+  if evening.time is :song(place) and evening.bar is some(bar) {
+    names = bar.lengths.map(note_name).join(", ")
+    deed = if evening.bowed.is_empty() { "rest" } else { "play {names}" }
+    return "Bar {place + 1} of your song. The residents {deed}."
+  }
+
   match evening.time {
     :day(_) => none
     _ if evening.chords.is_empty() => "There are no strings, so the residents stay home tonight."

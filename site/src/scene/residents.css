@@ -8,6 +8,9 @@
 .rungs { stroke-width: 8; stroke-dasharray: 1 6 }
 .climber { translate: 0 0; transition: translate 4.5s ease-in-out }
 
+/* The song can start at any time, and doesn't wait for anyone to climb. */
+.prompt, .prompt .climber { transition: none }
+
 .leaving { opacity: 0; transition-delay: 3s }
 .leaving .climber { translate: 0 var(--climb); transition-duration: 3s }
 

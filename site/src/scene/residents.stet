@@ -5,10 +5,15 @@ import ../state/town
 import ./harp { hue }
 import ./layout { floor_y, plot_x, scatter, string_y }
 
-// Every note of the concert has its own player, who stands at its left end.
+// Every note of the song and the concert has its own player, who stands at its left end.
 pub view Players() {
+  live needed = Set.of(
+    town.song.bars.flat_map(bar => bar.played_on(town.notes))
+      + evening.chords.flat_map(chord => chord.notes())
+  )
+
   for note in town.notes key (note.row, note.left, note.right) {
-    if evening.chords.any(chord => chord.notes().has(note)) { <Player note={note}/> }
+    if @needed.has(note) { <Player note={note}/> }
   }
 }
 
@@ -19,6 +24,7 @@ view Player(note: Span) {
   <g
     class="player painted"
     class.bowing={evening.bowed.has(note)}
+    class.prompt={evening.time is :song(_)}
     class.leaving={evening.time == :night}
     style.color="oklch(0.74 0.14 {hue(note.length())})"
     transform="translate({plot_x(note.left) + 15} {@perch})"

@@ -9,7 +9,7 @@ pub view Sky(time: Time) {
     class="sky"
     aria-hidden="true"
     class.twilight={time is :dusk | :night}
-    class.starry={time is :concert(_)}
+    class.starry={time.is_dark()}
   >
     <div class="sunset"></div>
     <div class="nightfall">
@@ -24,7 +24,7 @@ pub view Sky(time: Time) {
       </svg>
       <div class="moon"></div>
     </div>
-    if time is not :concert(_) {
+    if not time.is_dark() {
       <div
         class="sun"
         style.translate="{(34.0 + 50.0 * @progress).round()}cqw {(52.0 - 42.0 * (pi * @progress).sin()).round()}cqh"
@@ -42,7 +42,7 @@ pub view Sky(time: Time) {
 fn sun_progress(time: Time) -> F64 {
   match time {
     :day(hour) => F64(hour + 2) / F64(hours_of_daylight + 2)
-    :dusk | :concert(_) => 1.1
+    :dusk | :song(_) | :concert(_) => 1.1
     :night => -0.05
   }
 }

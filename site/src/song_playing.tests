@@ -1,0 +1,146 @@
+import test_tabs { BrowserTab, css, wait }
+import ./player {
+  Silence, bars, caption, heard, open_calm, open_song, pick_bar, song_bars, take_down, use_at,
+}
+import ./sound/speaker { Speaker }
+
+with test_tabs, Speaker = Silence {}
+
+// Waits, and returns each stroke that was bowed just before or meanwhile, as "3.75: 16 3". Of those
+// that come in one instant, only the last is heard.
+fn bowed_during(time: Duration, deed: fn()) -> List<Text> {
+  var seen = Speaker.bow.calls.size, strokes = List<Text>()
+  deed()
+  for quarter in 0..=time.ms() / 250 {
+    if quarter > 0 { wait(250ms) }
+    if Speaker.bow.calls[seen..].last() is some(call) {
+      notes = call.args.notes.map(note => " {note.length()}").join("")
+      strokes.push("{(F64(quarter) / 4.0).to_fixed(2)}:{notes}")
+    }
+
+    seen = Speaker.bow.calls.size
+  }
+
+  strokes
+}
+
+fn play(tab: BrowserTab, time: Duration) -> List<Text> {
+  bowed_during(time, () => tab.click("Play the song"))
+}
+
+test "the residents bow the song once, and then their usual seven bars" {
+  tab = open_song()
+  expect play(tab, 54s) == [
+    "0.00: 15 9 3", "3.00: 20", "3.75:", "5.25: 16 3", "11.25: 18 9 6", "17.25: 9 6 3",
+    "23.25: 20 15 5", "29.25: 15 6 3", "35.25: 16 8 6", "41.25: 8 6 3", "47.25: 18 9 6", "53.25:",
+  ]
+  expect bowed_during(17s, () => tab.click("Call the evening"))
+    == ["0.00:", "5.00: 15 9 3", "8.00: 20", "8.75:", "10.25: 16 3", "16.25: 18 9 6"]
+
+  pick_bar(tab, 2)
+  tab.click("Earlier")
+  expect play(tab, 1s) == ["0.00: 20", "0.75: 15 9 3"]
+  tab.click("Undo")
+  expect play(tab, 1s) == ["0.00: 15 9 3"]
+}
+
+test "each bar is marked and has its residents, and strings answer it but play no tune" {
+  tab = open_song()
+  wait(4s)
+  hummed = heard(:hummed).size
+  tab.click("Play the song")
+  for (place, players, time, deed) in [
+    (0, 3, 3s, "play C3, A3, E5"),
+    (1, 1, 750ms, "play G2"),
+    (2, 0, 1500ms, "rest"),
+    (3, 2, 6s, "play B2, E5"),
+  ] {
+    expect tab.texts(css("[aria-current=true]")) == [song_bars[place]]
+    expect caption(tab) == "Bar {place + 1} of your song. The residents {deed}."
+    expect tab.count(css(".bowing")) == players and tab.count(css(".bowed")) == players
+    wait(time)
+  }
+
+  expect tab.texts(css("[aria-current=true]")) == ["6:3:2 A2 A3 E4"]
+  expect heard(:hummed).size > hummed and heard(:blown).is_empty()
+}
+
+test "a note that's in none of the evening's chords has a resident too" {
+  tab = open_calm()
+  use_at(tab, "Chimney", 23, 7)
+  for label in ["Add a bar", "14 C♯3", "Play the song"] { tab.click(label) }
+  expect not tab.has_text(css(".panels ol"), "C♯3") and tab.count(css(".bowing")) == 1
+}
+
+test "equal bars are each struck afresh, and so is bar 1 when the song is played again" {
+  tab = open_calm()
+  for _ in 0..2 { tab.click("C major (15, 5, 3)") }
+  expect play(tab, 2s) == ["0.00: 15 5 3"]
+  expect play(tab, 6s) == ["0.00: 15 5 3", "3.00: 15 5 3", "6.00: 18 9 6"]
+  expect bowed_during(1s, () => tab.click("End the evening")) == ["0.00:"]
+}
+
+test "a bar that lacks a length is silent for its time, and returns with that length" {
+  tab = open_song()
+  take_down(tab, 25, 9)
+  expect play(tab, 12s) == ["0.00: 15 9 3", "3.00: 20", "3.75:", "5.25:", "11.25: 18 9 6"]
+  tab.reload()
+  use_at(tab, "House", 25, 9)
+  expect bars(tab) == song_bars and play(tab, 6s).last() == "5.25: 16 3"
+}
+
+test "the residents follow the village and the song at once" {
+  tab = open_song()
+  _ = play(tab, 6s)
+  expect bowed_during(6s, () => take_down(tab, 25, 9)) == ["0.00:", "5.25: 18 9 6"]
+  tab.click("Undo")
+  _ = play(tab, 6s)
+  expect bowed_during(1s, () => tab.click("Delete")) == ["0.00: 18 9 6"]
+
+  take_down(tab, 29, 12)
+  take_down(tab, 24, 7)
+  expect bars(tab) == ["{song_bars[0]} Needs 15", "{song_bars[1]} Needs 20", song_bars[2]]
+  expect tab.is_disabled("Play the song")
+  tab.click("End the evening")
+  expect bowed_during(6s, () => tab.click("Call the evening")) == ["0.00:", "5.00: 18 9 6"]
+}
+
+test "a song with no bars, or only rests, can't be played" {
+  tab = open_calm()
+  expect tab.is_disabled("Play the song")
+  tab.click("Add a bar")
+  expect tab.is_disabled("Play the song")
+  tab.click("20 G2")
+  expect not tab.is_disabled("Play the song")
+}
+
+test "a bar that's changed keeps the time that it has had, and one that takes its place doesn't" {
+  (label, expected) = each(
+    ("9 A3", "0.00: 15 3, 2.00: 20, 2.75:, 4.25: 16 3"),
+    ("8 beats", "0.00: 15 9 3, 5.00: 20"),
+    ("2 beats", "0.00: 15 9 3, 0.50: 20, 1.25:, 2.75: 16 3"),
+    ("1 beat", "0.00: 20, 0.75:, 2.25: 16 3"),
+    ("Delete", "0.00: 20, 0.75:, 2.25: 16 3"),
+    ("Later", "0.00: 20, 0.75: 15 9 3, 3.75:"),
+    ("Add a bar", "2.00: 20, 2.75:, 4.25: 16 3"),
+  )
+  tab = open_song()
+  pick_bar(tab, 1)
+  _ = play(tab, 1s)
+  expect bowed_during(5s, () => tab.click(label)).join(", ") == expected
+}
+
+test "a bar carries on when its player moves to a twin, and rejoins when its length returns" {
+  tab = open_song()
+  _ = play(tab, 1s)
+  expect bowed_during(500ms, () => take_down(tab, 25, 9)).is_empty()
+  expect bowed_during(500ms, () => take_down(tab, 24, 7)) == ["0.00:"]
+  expect bowed_during(1s, () => tab.click("Undo")) == ["0.00: 15 9 3", "1.00: 20"]
+}
+
+test "once no bar would sound, the residents finish the bar and skip the rest" {
+  tab = open_calm()
+  for _ in 0..3 { tab.click("C major (15, 5, 3)") }
+  _ = play(tab, 1s)
+  expect bowed_during(3s, () => take_down(tab, 24, 7)) == ["0.00:", "2.00: 18 9 6"]
+}
