@@ -84,6 +84,26 @@ class Interruptions(Listening):
         player.run("studio.release()")
         self.expect_silence(player.record(1))
 
+    def test_a_picked_bar_that_waits_for_the_sound_is_heard_whole_or_not_at_all(self):
+        bar = (4, 11, 7, 5)
+        for lengths, song, is_heard in (
+            ((5, 7, 11), [bar], True),
+            ((11, 7), [bar], False),
+            ((11, 7, 5), [(4, 11, 7)], False),
+        ):
+            player = self.open(10)
+            player.string(11, 7, 5, song=[bar])
+            player.run("studio.hold('suspended')")
+            player.pick_bar(1)
+            player.wait(0.1)
+            player.string(*lengths, song=song)
+            player.wait(0.2)
+            player.run("studio.release()")
+            if is_heard:
+                self.expect_strings(player.record(1), [11, 7, 5])
+            else:
+                self.expect_silence(player.record(1))
+
     def test_a_note_that_waits_for_the_sound_is_dropped_by_mute(self):
         player = self.open(10)
         player.string(7)

@@ -23,6 +23,7 @@ import ./state/aside
 import ./state/commands { press_key }
 import ./state/evening
 import ./state/hand
+import ./state/ringing
 import ./state/sharing
 import ./state/town
 import ./state/writing
@@ -55,6 +56,11 @@ claim before Speaker.bow(notes, _) {
   } else {
     any chord in concert_in(town.showing.village) { notes == chord.notes() }
   }
+}
+
+// A bar that's picked is plucked whole, as the song has it at that moment, or not at all.
+claim before ringing.pluck_together(notes) {
+  notes.is_empty() or any bar in town.showing.village.song.bars { is_whole(bar, notes) }
 }
 
 // What's kept is the player's own village, even while a shared one is showing.

@@ -144,3 +144,31 @@ test "once no bar would sound, the residents finish the bar and skip the rest" {
   _ = play(tab, 1s)
   expect bowed_during(3s, () => take_down(tab, 24, 7)) == ["0.00:", "2.00: 18 9 6"]
 }
+
+fn plucked_by(deed: fn()) -> List<Int> {
+  before = heard(:plucked).size
+  deed()
+  heard(:plucked)[before..]
+}
+
+test "a bar is plucked all at once as it's written or picked, but not if it lacks a length" {
+  tab = open_song()
+  expect heard(:plucked) == [15, 9, 3, 20, 16, 16, 3]
+  expect plucked_by(() => pick_bar(tab, 1)) == [15, 9, 3]
+  expect plucked_by(() => pick_bar(tab, 3)).is_empty()
+  take_down(tab, 25, 9)
+  wait(4s)
+  sounded = Speaker.sound.calls.size
+  pick_bar(tab, 4)
+  expect tab.count(css(".vibration")) == 0
+  wait(1s)
+  expect Speaker.sound.calls.size == sounded
+}
+
+test "a muted page shows a picked bar's strings move, and sounds nothing" {
+  tab = open_song()
+  tab.click("Mute")
+  wait(4s)
+  expect plucked_by(() => pick_bar(tab, 1)).is_empty()
+  expect tab.count(css(".vibration:not(.sympathy)")) == 3
+}

@@ -8,6 +8,7 @@ from .hearing import Sound
 
 STUDIO = (pathlib.Path(__file__).parent / "studio.js").read_text()
 SLOPE = [1] * 6 + [2] * 5 + [3] * 4 + [4] * 4 + [5] * 3 + [6] * 3 + [7] * 3 + [8] * 3
+BASE_32 = "0123456789abcdefghijklmnopqrstuv"
 
 
 class Player:
@@ -48,11 +49,20 @@ class Player:
     def pluck(self, length, **options):
         self.click(f"length {length}", **options)
 
-    def string(self, *lengths, start=0):
-        """Follows a link to a village whose only strings are these, end to end along the top row."""
+    def string(self, *lengths, start=0, song=()):
+        """Follows a link to a village whose only strings are these, end to end along the top row.
+
+        Each bar of its song is given as its beats and then its lengths.
+        """
         roofs = {start + sum(lengths[:i]) for i in range(len(lengths) + 1)}
         plots = (f"{14 - ground:x}0" if at in roofs else "00" for at, ground in enumerate(SLOPE))
-        self.run(f"location.hash = 'slope-{''.join(plots)}'; studio.until(() => !location.hash)")
+        score = "".join(BASE_32[number] for bar in song for number in (*bar, 0, 0, 0)[:4])
+        link = f"slope{'.' if song else ''}{score}-{''.join(plots)}"
+        self.run(f"location.hash = '{link}'; studio.until(() => !location.hash)")
+        self.wait(0)
+
+    def pick_bar(self, number):
+        self.run(f"document.getElementById('bar-{number - 1}').click()", userGesture=True)
         self.wait(0)
 
     def record(self, seconds):

@@ -1,5 +1,6 @@
 // Which notes are sounding. The picture and the speaker both follow from here.
 import ../rules/harmony { complexity, in_sympathy }
+import ../rules/song { Bar }
 import ../rules/strings { Length, Span }
 import ../sound/speaker { Speaker, Touch }
 import ./town
@@ -59,16 +60,39 @@ pub action strum(notes: List<Span>) {
   }
 }
 
-pub action ring(note: Span, touch: Touch, strength: F64, answers: Length?) {
-  overlap if running
+// A bar's notes start in one instant, since a strum could lose one of them on its way.
+pub action pluck_bar(bar: Bar) {
+  restart if running
 
+  wake_sound()
+  for note in bar.played_on(town.notes) { vibrate(note, 1.0, none) }
+  if @is_audible and await Speaker.wait_for_sound() is not :ready { return }
+
+  // The song and the village may both have changed during that wait.
+  if not town.song.bars.has(bar) { return }
+  notes = bar.played_on(town.notes)
+  if @is_audible { pluck_together(notes) }
+  for note in notes { stir_relations(note, 1.0) }
+}
+
+fn pluck_together(notes: [Span]) {
+  for note in notes { Speaker.sound(note, :plucked, 0.8) }
+}
+
+pub fn ring(note: Span, touch: Touch, strength: F64, answers: Length?) {
   // A tune or a strum takes a while, in which one of its notes may be taken down.
   if not town.notes.has(note) { return }
 
-  id = @next_id
-  @next_id += 1
   is_doubled = touch == :hummed and is_humming(note.length())
   if @is_audible and not is_doubled { sound_when_ready(note, touch, strength) }
+  vibrate(note, strength, answers)
+}
+
+action vibrate(note: Span, strength: F64, answers: Length?) {
+  overlap if running
+
+  id = @next_id
+  @next_id += 1
   @rings[note] = Ring { id, strength, answers }
 
   await sleep(swell_time)

@@ -7,7 +7,10 @@ import ./town
 // Undo or another tab may take this bar away, and then none shows as picked.
 pub var picked: Size? = none
 
-pub fn pick(place: Size) { @picked = place }
+pub fn pick(place: Size) {
+  @picked = place
+  if town.song.bars.get(place) is some(bar) { ringing.pluck_bar(bar) }
+}
 
 pub fn make(change: Edit) {
   town.catch_up()
