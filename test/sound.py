@@ -77,6 +77,52 @@ class Tuning(Listening):
         self.expect_strings(player.record(1), [7])
 
 
+# No two of these lengths are simply related, so all that's heard is the bowing.
+class Song(Listening):
+    def test_a_bar_dies_within_a_quarter_second_of_its_end(self):
+        for beats in (1, 2, 4, 8):
+            player = self.open(15)
+            player.string(11, 7, 5, song=[(beats, 11, 7, 5), (2,), (1, 7), (2, 7, 3)])
+            player.click("Listen")
+            player.wait(1)
+            player.click("Play the song")
+            chord = player.record(0.75 * beats)
+            player.wait(0.25)
+            rest = player.record(1.2)
+            player.wait(0.05)
+            solo = player.record(0.76)
+            player.wait(0.24)
+            lacking = player.record(1.2)
+            self.expect_strings(chord, [11, 7, 5])
+            self.expect_silence(rest)
+            self.expect_strings(solo, [7])
+            self.expect_silence(lacking)
+
+    def test_a_bar_that_loses_a_length_dies_as_quickly(self):
+        player, song = self.open(10), [(8, 11, 7, 5), (1, 11)]
+        player.string(11, 7, 5, song=song)
+        player.click("Play the song")
+        whole = player.record(1)
+        player.string(11, 7, song=song)
+        player.wait(0.25)
+        broken = player.record(1)
+        self.expect_strings(whole, [11, 7, 5])
+        self.expect_silence(broken)
+
+    def test_a_bar_is_heard_at_once_and_struck_afresh_if_it_is_repeated(self):
+        player = self.open(10)
+        player.string(7, song=[(2, 7), (2, 7)])
+        player.click("Listen")
+        player.wait(1)
+        player.click("Play the song")
+        start = player.record(0.15)
+        first = player.record(1.33)
+        between = player.record(0.04)
+        second = player.record(1)
+        self.assertGreater(start().level, AUDIBLE)
+        self.assertLess(between().level, min(first().level, second().level) / 2)
+
+
 class Mixing(Listening):
     def test_a_pluck_is_heard_at_once_and_dies_away(self):
         player = self.open(10)

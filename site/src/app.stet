@@ -33,14 +33,14 @@ with Speaker = Synth {}
 // Every note that's sent to the speaker is a note that the village has at that moment.
 claim before Speaker.sound(note, _, _) { is_real_note(town.showing.village, note) }
 
-claim before Speaker.bow(notes, _) {
+claim before Speaker.bow(notes, _, _) {
   every note in notes { is_real_note(town.showing.village, note) }
 }
 
 // Each is still there when the synthesizer gives it a voice, which happens only in these places.
 claim before synth.start_note(_, note, _, _) { is_real_note(town.showing.village, note) }
 
-claim before synth.draw_bows(_, notes, _) {
+claim before synth.draw_bows(_, notes, _, _) {
   every note in notes { is_real_note(town.showing.village, note) }
 }
 
@@ -48,14 +48,15 @@ claim never uses voices.pluck except [synth.start_note]
 claim never uses voices.hum except [synth.start_note]
 claim never uses voices.bow except [synth.draw_bows]
 
-// What's bowed is the whole of the song's bar that's due, or after the song, the whole of one of the
-// chords that the villagers have chosen. Otherwise it's nothing.
-claim before Speaker.bow(notes, _) {
-  notes.is_empty() or if evening.time is :song(place) {
-    town.showing.village.song.bars.get(place) is some(bar) and is_whole(bar, notes)
-  } else {
-    any chord in concert_in(town.showing.village) { notes == chord.notes() }
-  }
+// What's bowed is the whole of the song's bar that's due, or after the song, the whole of one of
+// the chords that the villagers have chosen. Otherwise it's nothing.
+claim before Speaker.bow(notes, _, _) {
+  notes.is_empty()
+    or if evening.time is :song(place) {
+      town.showing.village.song.bars.get(place) is some(bar) and is_whole(bar, notes)
+    } else {
+      any chord in concert_in(town.showing.village) { notes == chord.notes() }
+    }
 }
 
 // A bar that's picked is plucked whole, as the song has it at that moment, or not at all.
@@ -79,8 +80,9 @@ claim before town.build(next) {
 
 // A tool has been used once, or the song has had one edit.
 spec fn is_one_step(before: Village, after: Village) -> Bool {
-  (any tool: Tool { any cell: Cell { after == tool.applied_to(before, cell) } })
-    or any change: Edit { after == before.with_song(before.song.edited(change)) }
+  (any tool: Tool {
+    any cell: Cell { after == tool.applied_to(before, cell) }
+  }) or any change: Edit { after == before.with_song(before.song.edited(change)) }
 }
 
 claim before town.start_from(next) {

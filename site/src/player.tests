@@ -2,7 +2,7 @@
 import test_tabs { BrowserTab, css, open_tab }
 import ./rules/strings { Span }
 import ./rules/village { Hill }
-import ./sound/speaker { Speaker, Touch }
+import ./sound/speaker { Speaker, Stroke, Touch }
 
 // With no wind, nothing sounds but what the test plays.
 pub fn open_calm() -> BrowserTab {
@@ -65,8 +65,14 @@ pub fn take_down(tab: BrowserTab, column: Int, row: Int) { use_at(tab, "Remove",
 pub fn use_at(tab: BrowserTab, tool: Str, column: Int, row: Int) {
   tab.click(tool)
   tab.press_in(css("#village"), "up")
-  for _ in 0..(column - 15).abs() { tab.press(if column < 15 { "left" } else { "right" }) }
-  for _ in 0..(row - 7).abs() { tab.press(if row < 7 { "down" } else { "up" }) }
+  for _ in 0..(column - 15).abs() {
+    tab.press(if column < 15 { "left" } else { "right" })
+  }
+
+  for _ in 0..(row - 7).abs() {
+    tab.press(if row < 7 { "down" } else { "up" })
+  }
+
   tab.press("enter")
   tab.press("escape")
 }
@@ -85,7 +91,10 @@ pub fn open_song() -> BrowserTab {
 }
 
 pub const song_bars: List<Text> = [
-  "Bar 1 15 9 3 A minor 4 beats", "Bar 2 20 1 beat", "Bar 3 Rest 2 beats", "Bar 4 16 3 8 beats",
+  "Bar 1 15 9 3 A minor 4 beats",
+  "Bar 2 20 1 beat",
+  "Bar 3 Rest 2 beats",
+  "Bar 4 16 3 8 beats",
 ]
 
 pub fn bars(tab: BrowserTab) -> List<Text> { tab.texts(css(".bar")) }
@@ -115,7 +124,7 @@ pub Silence is Speaker {
   fn wait_for_sound(self) -> Speaker.wait_for_sound { :ready }
   fn next_start(self) -> Speaker.next_start { :canceled }
   fn sound(self, _note: Span, _touch: Touch, _strength: F64) {}
-  fn bow(self, _notes: [Span], _time: Duration) {}
+  fn bow(self, _notes: [Span], _time: Duration, _stroke: Stroke) {}
   fn whoosh(self, _time: Duration, _strength: F64) {}
 }
 

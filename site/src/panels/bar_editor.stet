@@ -9,13 +9,18 @@ import ../state/writing
 
 pub view BarEditor(place: Size, bar: Bar) {
   // A length that the village has lost is still listed, so that it can be taken out.
-  live lengths = Set.of(town.notes.map(note => note.length()) + bar.lengths).keys().sorted().reversed()
+  live lengths =
+    Set.of(town.notes.map(note => note.length()) + bar.lengths).keys().sorted().reversed()
 
   <div class="editor" role="group" aria-labelledby="picked-bar" tabindex="-1">
     <h3 id="picked-bar">"Bar {place + 1}"</h3>
     <div class="lengths" role="group" aria-label="Lengths">
-      for length in @lengths { <LengthToggle place={place} bar={bar} length={length}/> }
-      if @lengths.is_empty() { <p class="muted">"Build a string, and its length will be here."</p> }
+      for length in @lengths {
+        <LengthToggle place={place} bar={bar} length={length}/>
+      }
+      if @lengths.is_empty() {
+        <p class="muted">"Build a string, and its length will be here."</p>
+      }
     </div>
     <div class="segmented" role="group" aria-label="Beats">
       for beats in beat_choices {

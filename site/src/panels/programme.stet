@@ -25,7 +25,9 @@ view ChordButton(chord: Chord) {
     aria-current={evening.chord == chord}
     on.click={ringing.strum(chord.notes())}
   >
-    <strong>if chord.lengths().size == 1 { "Solo" } else { {ratio(chord.lengths())} }</strong>
+    <strong>
+      if chord.lengths().size == 1 { "Solo" } else { {ratio(chord.lengths())} }
+    </strong>
     <span class="names">
       for length in chord.lengths() {
         <span style.color="oklch(0.84 0.11 {hue(length)})">" {note_name(length)}"</span>

@@ -35,7 +35,11 @@ pub table ground_heights(hill: Hill) -> List<Row> {
   :slope  => [1, 1, 1, 1, 1, 1, 2, 2, 2, 2, 2, 3, 3, 3, 3, 4, 4, 4, 4, 5, 5, 5, 6, 6, 6, 7, 7, 7, 8, 8, 8]
 }
 
-pub type Village { pub readonly hill: Hill, pub readonly plots: List<Plot>, pub readonly song: Song }
+pub type Village {
+  pub readonly hill: Hill,
+  pub readonly plots: List<Plot>,
+  pub readonly song: Song,
+}
   claim @plots.size == columns
 
   // So the hill's name is enough to save its shape.

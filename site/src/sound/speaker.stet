@@ -4,6 +4,9 @@ import ../rules/strings { Span }
 // A string hums when it rings in sympathy.
 pub type Touch = plucked | blown | hummed
 
+// The song's bars are bowed crisply, so that each ends on time. The residents' own chords linger.
+pub type Stroke = crisp | lingering
+
 // A speaker starts a note at once or never. It keeps none for later, when the string may have gone.
 pub port Speaker {
   switch(is_on: Bool)
@@ -17,6 +20,6 @@ pub port Speaker {
   sound(note: Span, touch: Touch, strength: F64)
 
   // Lifts any bows that are playing, and bows these notes in their place.
-  bow(notes: [Span], time: Duration)
+  bow(notes: [Span], time: Duration, stroke: Stroke)
   whoosh(time: Duration, strength: F64)
 }

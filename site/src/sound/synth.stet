@@ -2,7 +2,7 @@
 import browser
 import ../rules/strings { Length, Span }
 import ../rules/village { columns }
-import ./speaker { Speaker, Touch }
+import ./speaker { Speaker, Stroke, Touch }
 import ./voices
 import ./waveforms
 
@@ -15,7 +15,8 @@ const longest_wait = 500ms
 type Device { context: AudioContext, echo: AudioBuffer, noise: AudioBuffer }
 
 // Voices connect to `input`, which reaches `volume` both directly and by way of the valley's echo.
-type Mixer { input: GainNode, volume: GainNode, noise: AudioBuffer }
+// One that has to end on time connects to `direct`, which has no echo.
+type Mixer { input: GainNode, direct: AudioNode, volume: GainNode, noise: AudioBuffer }
 
 var device: Device? = none
 var is_switched_on = false
@@ -23,7 +24,7 @@ var is_switched_on = false
 // There's a mixer only while sound is getting out. Each silence ends with a new one, so that
 // nothing from before it is heard afterward.
 var mixer: Mixer? = none
-var bows = List<GainNode>()
+var bows = List<(GainNode, Stroke)>()
 var plucks = Map<Length, AudioBuffer>()
 
 pub data Synth {}
@@ -44,8 +45,12 @@ pub Synth is Speaker {
     if synth.mixer is some(mix) { start_note(mix, note, touch, strength) }
   }
 
-  fn bow(self, notes: [Span], time: Duration) {
-    if synth.mixer is some(mix) { draw_bows(mix, notes, seconds_in(time)) } else { resume() }
+  fn bow(self, notes: [Span], time: Duration, stroke: Stroke) {
+    if synth.mixer is some(mix) {
+      draw_bows(mix, notes, seconds_in(time), stroke)
+    } else {
+      resume()
+    }
   }
 
   fn whoosh(self, time: Duration, strength: F64) { start_whoosh(seconds_in(time), strength) }
@@ -54,7 +59,7 @@ pub Synth is Speaker {
 fn seconds_in(time: Duration) -> F64 { F64(time.ms()) / 1000.0 }
 
 fn start_note(mix: Mixer, note: Span, touch: Touch, strength: F64) {
-  output = output_for(mix, note)
+  output = output_for(mix.input, note)
   match touch {
     :plucked => voices.pluck(output, pluck_of(note.length()), strength)
     :hummed => voices.hum(output, note.length(), strength)
@@ -65,17 +70,21 @@ fn start_note(mix: Mixer, note: Span, touch: Touch, strength: F64) {
   }
 }
 
-fn draw_bows(mix: Mixer, notes: [Span], seconds: F64) {
-  for bow in @bows {
-    bow.gain.set_target_at_time(0, bow.context.current_time, 0.2)
+fn draw_bows(mix: Mixer, notes: [Span], seconds: F64, stroke: Stroke) {
+  for (bow, drawn) in @bows {
+    bow.gain.set_target_at_time(
+      0,
+      bow.context.current_time,
+      if drawn == :crisp { 0.02 } else { 0.2 },
+    )
   }
 
   @bows.clear()
   for note in notes {
     bow = GainNode(mix.input.context)
-    bow.connect(output_for(mix, note))
-    voices.bow(bow, note.length(), seconds)
-    @bows.push(bow)
+    bow.connect(output_for(if stroke == :crisp { mix.direct } else { mix.input }, note))
+    voices.bow(bow, note.length(), seconds, stroke)
+    @bows.push((bow, stroke))
   }
 }
 
@@ -149,10 +158,10 @@ action unplug(volume: GainNode) {
 }
 
 // A note is heard from its own side of the village.
-fn output_for(mix: Mixer, note: Span) -> StereoPannerNode {
+fn output_for(input: AudioNode, note: Span) -> StereoPannerNode {
   across = F64(note.left + note.right) / F64(columns - 1) - 1.0
-  place = StereoPannerNode(mix.input.context, pan: 0.8 * across)
-  place.connect(mix.input)
+  place = StereoPannerNode(input.context, pan: 0.8 * across)
+  place.connect(input)
   place
 }
 
@@ -170,7 +179,7 @@ fn new_mixer(device: Device) -> Mixer {
   input.connect(limiter)
   input.connect(echo).connect(GainNode(context, gain: 0.7)).connect(limiter)
   limiter.connect(volume).connect(context.destination)
-  Mixer { input, volume, noise: device.noise }
+  Mixer { input, direct: limiter, volume, noise: device.noise }
 }
 
 fn echo_for(context: AudioContext) -> AudioBuffer {

@@ -2,6 +2,7 @@
 import browser
 import ../rules/harmony { hertz }
 import ../rules/strings { Length }
+import ./speaker { Stroke }
 
 pub fn pluck(output: AudioNode, buffer: AudioBuffer, strength: F64) {
   source = AudioBufferSourceNode(output.context, buffer: buffer)
@@ -25,10 +26,10 @@ pub fn hum(output: AudioNode, length: Length, strength: F64) {
 
 // A bow drags a string and lets it slip, which makes a sawtooth. The tone brightens and the vibrato
 // widens as the player leans in.
-pub fn bow(output: AudioNode, length: Length, seconds: F64) {
+pub fn bow(output: AudioNode, length: Length, seconds: F64, stroke: Stroke) {
   context = output.context
-  (now, pitch, span) = (context.current_time, hertz(length), seconds + 1.0)
-  pressure = [0.0, 0.7, 0.9, 1.0, 1.0, 0.95, 0.9, 0.8, 0.7, 0.5, 0.0]
+  (now, pitch) = (context.current_time, hertz(length))
+  (span, pressure) = pressure_of(stroke, seconds)
   tone = OscillatorNode(context, frequency: pitch, type: :sawtooth)
   vibrato = OscillatorNode(context, frequency: 5.8 - F64(length) / 20.0)
   (depth, swell) = (GainNode(context, gain: 0), GainNode(context, gain: 0))
@@ -48,6 +49,19 @@ pub fn bow(output: AudioNode, length: Length, seconds: F64) {
   for oscillator in [tone, vibrato] {
     oscillator.start(now)
     oscillator.stop(now + span)
+  }
+}
+
+// How long a stroke lasts, and how hard the bow presses at even steps through it.
+fn pressure_of(stroke: Stroke, seconds: F64) -> (F64, List<F64>) {
+  match stroke {
+    :lingering => (seconds + 1.0, [0.0, 0.7, 0.9, 1.0, 1.0, 0.95, 0.9, 0.8, 0.7, 0.5, 0.0])
+    :crisp => {
+      // A step is about a twentieth of a second, so a bar of any length starts and ends as sharply.
+      steps = (20.0 * seconds).to_int() else panic("a bar is finite")
+      easing = List.filled_by(steps, step => 1.0 - 0.25 * F64(step) / F64(steps))
+      (seconds, [0.0, 0.7] + easing + [0.4, 0.0])
+    }
   }
 }
 

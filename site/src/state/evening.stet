@@ -63,7 +63,11 @@ task draw_bows {
 
   // After a silence, the residents strike the chord that they're on.
   loop {
-    Speaker.bow(@bowed, length_of(@time, town.song))
+    Speaker.bow(
+      @bowed,
+      length_of(@time, town.song),
+      if @time is :song(_) { :crisp } else { :lingering },
+    )
     if await Speaker.next_start() is not :started { return }
   }
 }
