@@ -1,4 +1,4 @@
-import test_tabs { css, open_tab }
+import test_tabs { BrowserTab, css, open_tab, wait }
 import ./player { caption, lengths, opening_lengths }
 
 with test_tabs
@@ -41,6 +41,27 @@ test "on a phone, a swipe scrolls the village and a tap builds" {
   tab.finger_down(css("#village"), 480.0, 454.0)
   tab.finger_up()
   expect lengths(tab) == "8 20 6 18 3 16 15 3 9 2 5"
+}
+
+fn signs(tab: BrowserTab) -> List<Str> {
+  wait(100ms)
+  ["left", "right"].filter(side => tab.is_visible("More to the {side}"))
+}
+
+test "an upright phone shows which way there's more of the hill" {
+  set_time_limit(120s)
+  tab = open_tab("/")
+  expect signs(tab).is_empty()
+  tab.resize(390, 800)
+  expect signs(tab) == ["right"]
+  tab.tap("More to the right")
+  expect signs(tab) == ["left", "right"]
+  for _ in 0..2 { tab.tap(css(".more.right")) }
+  expect signs(tab) == ["left"] and tab.is_disabled("Undo")
+  tab.resize(320, 800)
+  expect signs(tab) == ["left", "right"]
+  tab.scroll_by(css(".scroller"), -900.0, 0.0)
+  expect signs(tab) == ["right"]
 }
 
 test "the page survives random use, with its real synthesizer" {

@@ -1,10 +1,6 @@
 .stage { position: relative }
 
-/* On a phone the village keeps a size that a finger can use, and scrolls sideways. */
-.scroller { position: relative; overflow: hidden }
-
 @media (width < 900px) {
-  .scroller { overflow-x: auto; scrollbar-width: thin }
   .layers { overflow: hidden }
 }
 

@@ -12,6 +12,7 @@ import ./land { Land }
 import ./layout { height, width }
 import ./plan { Plan }
 import ./residents { Neighbors, Players }
+import ./scroller { Scroller }
 import ./sky { Sky }
 import ./surface { Surface }
 
@@ -21,7 +22,7 @@ const crowd = 40
 pub view Stage() {
   <div class="stage" class.crowded={town.notes.size > crowd}>
     <Sky time={evening.time}/>
-    <div class="scroller">
+    <Scroller>
       <div class="layers">
         <svg viewBox="0 0 {width} {height}" aria-hidden="true">
           <Land village={town.village}/>
@@ -36,7 +37,7 @@ pub view Stage() {
           <Notes/>
         </Surface>
       </div>
-    </div>
+    </Scroller>
   </div>
 }
 
