@@ -36,6 +36,11 @@ main {
   --sky-ink: color-mix(in oklab, #2c3547, #ffeccb clamp(0%, var(--night) * 300% - 60%, 100%));
 }
 
+/* On a phone's side, the tools stand in a rail of this width beside the village. */
+@media (height < 500px) and (orientation: landscape) {
+  main { --rail: 68px }
+}
+
 main.twilight { --night: .75 }
 main.starry { --night: 1 }
 

@@ -64,6 +64,22 @@ test "an upright phone shows which way there's more of the hill" {
   expect signs(tab) == ["right"]
 }
 
+test "on a phone's side, the whole village and the four tools share the first screen" {
+  set_time_limit(120s)
+  (width, height) = each((844, 390), (932, 430), (740, 360))
+  tab = open_tab("/")
+  tab.resize(width, height)
+  village = tab.bounding_box(css("#village"))
+  tools = tab.bounding_boxes(css(".tools button"))
+  for box in tools + [village] {
+    expect box.x >= 0.0 and box.x + box.width <= F64(width)
+    expect box.y >= 0.0 and box.y + box.height <= F64(height)
+  }
+
+  expect tools.size == 4 and tools.all(box => box.x + box.width <= village.x and box.height >= 44.0)
+  expect village.height > 0.9 * F64(height) and signs(tab).is_empty()
+}
+
 test "the page survives random use, with its real synthesizer" {
   set_time_limit(120s)
   open_tab("/").run_random_steps(40)

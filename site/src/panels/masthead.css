@@ -1,6 +1,6 @@
 header {
   position: absolute;
-  inset: 0 0 auto;
+  inset: 0 0 auto var(--rail, 0);
   z-index: 1;
   display: flex;
   align-items: start;

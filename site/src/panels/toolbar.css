@@ -22,3 +22,17 @@
   .toolbar > button { flex-basis: 100% }
   .caption { order: -1; min-height: 2lh }
 }
+
+@media (height < 500px) and (orientation: landscape) {
+  .tools {
+    position: absolute;
+    inset: 0 auto auto 0;
+    flex-direction: column;
+    align-items: stretch;
+    width: var(--rail);
+    height: min(100svh, 320px);
+    padding: 4px;
+  }
+
+  .tools button { flex: 1; flex-direction: column; gap: 2px; padding: 0; font-size: .85em }
+}

@@ -3,7 +3,7 @@
 
 /* A sign lies on the earth, where it hides no house. Its box stays when it goes, so that one tap too
    many builds nothing. */
-.more { display: none; position: absolute; bottom: 8px; width: 76px; height: 32px }
+.more { display: none; position: absolute; bottom: 4px; width: 76px; height: 32px }
 .left { left: 8px }
 .right { right: 8px }
 

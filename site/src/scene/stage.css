@@ -1,4 +1,4 @@
-.stage { position: relative }
+.stage { position: relative; margin-left: var(--rail, 0) }
 
 @media (width < 900px) {
   .layers { overflow: hidden }
@@ -10,6 +10,14 @@
   aspect-ratio: 2;
   margin-inline: auto;
   user-select: none;
+}
+
+@media (height < 500px) and (orientation: landscape) {
+  .layers { width: max(640px, 100%) }
+
+  @media (width >= 900px) {
+    .layers { width: clamp(640px, 200svh, 100%) }
+  }
 }
 
 .layers > :global(svg) {
