@@ -172,3 +172,22 @@ test "a muted page shows a picked bar's strings move, and sounds nothing" {
   expect plucked_by(() => pick_bar(tab, 1)).is_empty()
   expect tab.count(css(".vibration:not(.sympathy)")) == 3
 }
+
+// The 18 and the 16 are in neighboring rows, with one label nearly over the other.
+test "no bowed string's glow touches a label" {
+  set_time_limit(120s)
+  (width, height) = each((1280, 800), (844, 390))
+  tab = open_calm()
+  tab.resize(width, height)
+  for label in ["Add a bar", "20 G2", "18 A2", "16 B2", "Play the song"] { tab.click(label) }
+  glows = tab.bounding_boxes(css(".bowed .blur"))
+  expect glows.size == 3
+  for label in tab.bounding_boxes(css(".note .name")) {
+    expect glows.all(
+      glow => label.y + label.height <= glow.y
+        or glow.y + glow.height <= label.y
+        or label.x + label.width <= glow.x
+        or glow.x + glow.width <= label.x
+    )
+  }
+}

@@ -52,11 +52,11 @@ view Houses() {
 view Notes() {
   for note in town.notes key (note.row, note.left, note.right) {
     if evening.bowed.has(note) {
-      <Vibration note={note} strength={0.5} is_bowed={true}/>
+      <Vibration note={note} is_bowed={true}/>
     } else if ringing.rings.get(note) is some(ring) {
       <Vibration key={ring.id} note={note} strength={ring.strength} answers={ring.answers}/>
     }
-    <Note note={note} fate={fate_of(note)}/>
+    <Note note={note} fate={fate_of(note)} is_bowed={evening.bowed.has(note)}/>
   }
 }
 
