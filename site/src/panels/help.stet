@@ -19,7 +19,14 @@ pub view Help(on.close) {
       "The wind drops. The residents find the simplest three-note chord over each bass, and bow up to six of them. "
       "On a bare hill, lengths of 6, 5 and 4 make a minor chord, and 15, 12 and 10 a major one."
     </Lesson>
-    <Lesson title="Keys">"Tab to the village, aim with the arrows, and press Enter."</Lesson>
+    <Lesson title="Your song">
+      "Write up to 32 bars, and the residents bow them before their own chords. "
+      "A bar is silent while the village lacks any of its lengths. The song is kept and shared with its village."
+    </Lesson>
+    <Lesson title="Keys">
+      "Tab to the village, aim with the arrows, and press Enter. "
+      "In the song, Left, Right, Home and End go from bar to bar, and the picked bar’s controls come after the last."
+    </Lesson>
     <shortcuts.Sheet commands={commands}/>
     <button class="primary" on.click={on.close()}>"Back to the village"</button>
   </Dialog>

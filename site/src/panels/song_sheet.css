@@ -33,7 +33,7 @@
 
 .bar:hover { border-color: var(--muted-foreground) }
 .bar[aria-pressed=true] { border-color: var(--cream); background: var(--accent) }
-.bar[aria-current=true] { border-color: var(--gold); box-shadow: 0 0 18px #ffd27a40, inset 0 0 24px #ffd27a50 }
+.bar[aria-current=true] { border-color: var(--gold); box-shadow: 0 0 18px #ffd27a40, inset 0 0 24px #ffd27a30, inset 0 -5px var(--gold) }
 strong { color: var(--muted-foreground); font: 600 1.1rem var(--font-heading); word-spacing: .1em }
 .place { position: absolute; top: 3px; left: 7px; color: var(--muted-foreground) }
 .chord-name { color: var(--gold) }
