@@ -10,7 +10,7 @@ import ./rules/chords { concert_in }
 import ./rules/postcard { leads_to, spells }
 import ./rules/presets { preset }
 import ./rules/showing { Showing }
-import ./rules/song { Edit, is_whole }
+import ./rules/song { Edit, Song, is_whole }
 import ./rules/strings { is_real_note }
 import ./rules/tools { Tool }
 import ./rules/village { Cell, Hill, Village }
@@ -23,7 +23,6 @@ import ./state/aside
 import ./state/commands { press_key }
 import ./state/evening
 import ./state/hand
-import ./state/ringing
 import ./state/sharing
 import ./state/town
 import ./state/writing
@@ -37,6 +36,10 @@ claim before Speaker.bow(notes, _, _) {
   every note in notes { is_real_note(town.showing.village, note) }
 }
 
+claim before Speaker.pluck(notes) {
+  every note in notes { is_real_note(town.showing.village, note) }
+}
+
 // Each is still there when the synthesizer gives it a voice, which happens only in these places.
 claim before synth.start_note(_, note, _, _) { is_real_note(town.showing.village, note) }
 
@@ -44,7 +47,11 @@ claim before synth.draw_bows(_, notes, _, _) {
   every note in notes { is_real_note(town.showing.village, note) }
 }
 
-claim never uses voices.pluck except [synth.start_note]
+claim before synth.start_plucks(_, notes) {
+  every note in notes { is_real_note(town.showing.village, note) }
+}
+
+claim never uses voices.pluck except [synth.start_note, synth.start_plucks]
 claim never uses voices.hum except [synth.start_note]
 claim never uses voices.bow except [synth.draw_bows]
 
@@ -60,8 +67,8 @@ claim before Speaker.bow(notes, _, _) {
 }
 
 // A bar that's picked is plucked whole, as the song has it at that moment, or not at all.
-claim before ringing.pluck_together(notes) {
-  notes.is_empty() or any bar in town.showing.village.song.bars { is_whole(bar, notes) }
+claim before Speaker.pluck(notes) {
+  any bar in town.showing.village.song.bars { is_whole(bar, notes) }
 }
 
 // What's kept is the player's own village, even while a shared one is showing.
@@ -80,9 +87,12 @@ claim before town.build(next) {
 
 // A tool has been used once, or the song has had one edit.
 spec fn is_one_step(before: Village, after: Village) -> Bool {
-  (any tool: Tool {
+  is_tool_work = any tool: Tool {
     any cell: Cell { after == tool.applied_to(before, cell) }
-  }) or any change: Edit { after == before.with_song(before.song.edited(change)) }
+  }
+
+  is_song_work = any change: Edit { after.song == before.song.edited(change) }
+  is_tool_work or (is_song_work and after.hill == before.hill and after.plots == before.plots)
 }
 
 claim before town.start_from(next) {
@@ -102,7 +112,13 @@ claim before aside.put(village, _) { village == town.showing.mine }
 claim before town.change_to(next) {
   aside.put called
     or next == town.showing.mine
-    or (not town.showing.is_shared and is_one_step(town.showing.mine, next))
+    or (not town.showing.is_shared and any tool: Tool {
+      any cell: Cell { next == tool.applied_to(town.showing.mine, cell) }
+    })
+    or (not town.showing.is_shared
+      and any Song.edited(before, _) returned after {
+        before == town.showing.mine.song and next == town.showing.mine.with_song(after)
+      })
 }
 
 // A copied link holds the village that's showing.

@@ -124,6 +124,7 @@ pub Silence is Speaker {
   fn wait_for_sound(self) -> Speaker.wait_for_sound { :ready }
   fn next_start(self) -> Speaker.next_start { :canceled }
   fn sound(self, _note: Span, _touch: Touch, _strength: F64) {}
+  fn pluck(self, _notes: [Span]) {}
   fn bow(self, _notes: [Span], _time: Duration, _stroke: Stroke) {}
   fn whoosh(self, _time: Duration, _strength: F64) {}
 }

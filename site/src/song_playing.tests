@@ -145,22 +145,25 @@ test "once no bar would sound, the residents finish the bar and skip the rest" {
   expect bowed_during(3s, () => take_down(tab, 24, 7)) == ["0.00:", "2.00: 18 9 6"]
 }
 
-fn plucked_by(deed: fn()) -> List<Int> {
-  before = heard(:plucked).size
+fn plucked() -> List<List<Int>> {
+  Speaker.pluck.calls.map(call => call.args.notes.map(note => Int(note.length())))
+}
+
+fn plucked_by(deed: fn()) -> List<List<Int>> {
+  before = plucked().size
   deed()
-  heard(:plucked)[before..]
+  plucked()[before..]
 }
 
 test "a bar is plucked all at once as it's written or picked, but not if it lacks a length" {
   tab = open_song()
-  expect heard(:plucked) == [15, 9, 3, 20, 16, 16, 3]
-  expect plucked_by(() => pick_bar(tab, 1)) == [15, 9, 3]
+  expect plucked() == [[15, 9, 3], [20], [16], [16, 3]]
+  expect plucked_by(() => pick_bar(tab, 1)) == [[15, 9, 3]]
   expect plucked_by(() => pick_bar(tab, 3)).is_empty()
   take_down(tab, 25, 9)
   wait(4s)
   sounded = Speaker.sound.calls.size
-  pick_bar(tab, 4)
-  expect tab.count(css(".vibration")) == 0
+  expect plucked_by(() => pick_bar(tab, 4)).is_empty() and tab.count(css(".vibration")) == 0
   wait(1s)
   expect Speaker.sound.calls.size == sounded
 }

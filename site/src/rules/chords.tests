@@ -1,4 +1,5 @@
 import ./harmony { note_name }
+import ./naming { chord_name }
 import ./presets { preset }
 import ./village { Hill }
 

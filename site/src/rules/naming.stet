@@ -10,7 +10,12 @@ table Quality | root: Int | third: Int | fifth: Int {
 
 // Returns a name such as "C major", if the lengths make that chord exactly, in any octaves.
 pub fn chord_name(lengths: [Length]) -> Text? {
-  if lengths.size != 3 { return none }
+  [bass, middle, top] = lengths else return none
+  triad_name(bass, middle, top)
+}
+
+pub fn triad_name(bass: Length, middle: Length, top: Length) -> Text? {
+  lengths = [bass, middle, top]
   for quality in Quality.all {
     for root in lengths {
       if lengths.any(third => are_as(root, third, quality.root, quality.third))

@@ -14,14 +14,26 @@ pub view Note(note: Span, fate: Fate, is_bowed: Bool = false) {
 
   <g class="note {fate.name}">
     <path class="wire" d="M{plot_x(note.left)} {@y}H{plot_x(note.right)}"/>
-    <text class="name" x={middle_x(note)} y={@y - if is_bowed { 12 } else { 6 }}>{label(note)}</text>
+    <text class="name" x={middle_x(note)} y={@y - if is_bowed { 12 } else { 6 }}>
+      {label(note)}
+    </text>
   </g>
 }
 
 // The blur of a note that's sounding. One that rings in sympathy shows the ratio that made it ring.
-pub view Vibration(note: Span, strength: F64 = 1.0, answers: Length? = none, is_bowed: Bool = false) {
+pub view Vibration(
+  note: Span,
+  strength: F64 = 1.0,
+  answers: Length? = none,
+  is_bowed: Bool = false,
+) {
   live half = plot_x(note.right) - middle_x(note)
-  live swing = if is_bowed { bowed_swing } else { (7.0 + strength * (12.0 + F64(note.length()) * 0.6)).round() }
+  live swing = if is_bowed {
+    bowed_swing
+  } else {
+    (7.0 + strength * (12.0 + F64(note.length()) * 0.6)).round()
+  }
+
   live arc = "M{-@half} 0Q0 {@swing} {@half} 0"
 
   <g

@@ -44,4 +44,6 @@ pub view Scroller(children: view()) {
 
 fn scroller() -> HTMLDivElement { document.element("div.scroller") }
 
-fn slide(direction: F64) { scroller().scroll_by(0.7 * direction * F64(scroller().client_width), 0) }
+fn slide(direction: F64) {
+  scroller().scroll_by(0.7 * direction * F64(scroller().client_width), 0)
+}

@@ -19,6 +19,9 @@ pub port Speaker {
 
   sound(note: Span, touch: Touch, strength: F64)
 
+  // Plucks these notes in one instant.
+  pluck(notes: [Span])
+
   // Lifts any bows that are playing, and bows these notes in their place.
   bow(notes: [Span], time: Duration, stroke: Stroke)
   whoosh(time: Duration, strength: F64)

@@ -45,6 +45,10 @@ pub Synth is Speaker {
     if synth.mixer is some(mix) { start_note(mix, note, touch, strength) }
   }
 
+  fn pluck(self, notes: [Span]) {
+    if synth.mixer is some(mix) { start_plucks(mix, notes) }
+  }
+
   fn bow(self, notes: [Span], time: Duration, stroke: Stroke) {
     if synth.mixer is some(mix) {
       draw_bows(mix, notes, seconds_in(time), stroke)
@@ -67,6 +71,12 @@ fn start_note(mix: Mixer, note: Span, touch: Touch, strength: F64) {
       voices.pluck(output, pluck_of(note.length()), 0.4 * strength)
       voices.hum(output, note.length(), strength)
     }
+  }
+}
+
+fn start_plucks(mix: Mixer, notes: [Span]) {
+  for note in notes {
+    voices.pluck(output_for(mix.input, note), pluck_of(note.length()), 0.8)
   }
 }
 

@@ -71,12 +71,8 @@ pub action pluck_bar(bar: Bar) {
   // The song and the village may both have changed during that wait.
   if not town.song.bars.has(bar) { return }
   notes = bar.played_on(town.notes)
-  if @is_audible { pluck_together(notes) }
+  if @is_audible and not notes.is_empty() { Speaker.pluck(notes) }
   for note in notes { stir_relations(note, 1.0) }
-}
-
-fn pluck_together(notes: [Span]) {
-  for note in notes { Speaker.sound(note, :plucked, 0.8) }
 }
 
 pub fn ring(note: Span, touch: Touch, strength: F64, answers: Length?) {
