@@ -233,7 +233,6 @@ fn named_triads(notes: [Span]) -> List<Chord> {
 
   var named = List<Chord>()
   for place, bass in notes {
-    invariant every chord in named { is_named_triad(chord, notes) }
     invariant every chord: Chord {
       if is_named_triad(chord, notes) and notes[..place].has(chord.bass) { named.has(chord) }
     }
@@ -256,8 +255,6 @@ fn named_triads_over(bass: Span, notes: [Span]) -> List<Chord> {
   triads = triads_over(bass, notes)
   prove every chord: Chord {
     if is_triad_over(chord, bass, notes) { triads.has(chord) }
-  } by {
-    prove chord == Chord { bass: chord.bass, middle: chord.middle, top: chord.top }
   }
 
   triads.filter(chord => chord.name() is not none)

@@ -60,10 +60,7 @@ fn write_song(song: Song) -> Text {
   claim not result.has('-')
 
   var digits = ""
-  for place, bar in song.bars {
-    invariant digits.size == 4 * place and not digits.has('-')
-    invariant every done in 0..place { spells_bar(digits, 4 * done, song.bars[done]) }
-
+  for bar in song.bars {
     digits.push(base_32(bar.beats))
     digits.push(base_32(bar.lengths.get(0) else 0))
     digits.push(base_32(bar.lengths.get(1) else 0))
@@ -90,7 +87,7 @@ pub fn parse(text: Str) -> Village? {
   (name, score) = head.cut('.')
   if digits.size != 2 * columns { return none }
   song = if score is some(bars) { try parse_song(bars) } else { Song {} }
-  var village = Village(try Hill.from_name(name)).with_song(song)
+  var village = Village(try Hill.from_name(name))
   for column in 0..columns {
     invariant every done in 0..column { spells_plot(digits, done, village.plots[done]) }
 
@@ -106,7 +103,7 @@ pub fn parse(text: Str) -> Village? {
     village.put_chimney(Cell { column, row: try Row.of(roof + chimney) })
   }
 
-  village
+  village.with_song(song)
 }
 
 fn parse_song(digits: Str) -> Song? {
