@@ -3,6 +3,7 @@ import ./player { Silence, caption, choose, click_cell, heard, lengths, link, op
 import ./rules/chords { concert_in }
 import ./rules/postcard
 import ./rules/presets { preset }
+import ./rules/sketch { sketch }
 import ./rules/tools { Tool }
 import ./rules/village { Cell }
 import ./sound/speaker { Speaker }
@@ -33,6 +34,17 @@ test "a card names a major or minor chord, and calls a single note a solo" {
   expect tab.texts(css(".chord")).has("7:6:4 C♯4 E4 B4")
   tab.visit(link)
   expect tab.texts(css(".chord")) == ["Solo E5"]
+}
+
+test "the caption gives a duet's ratio, and none for a solo" {
+  (village, expected) = each(
+    (sketch([(0, 9), (6, 9)]), "The residents play E4."),
+    (sketch([(0, 9), (6, 9), (14, 9)]), "The residents play B3, E4 (4:3)."),
+  )
+  tab = open_tab("/#{postcard.write(village)}")
+  tab.click("Call the evening")
+  wait(6s)
+  expect caption(tab) == expected
 }
 
 test "the residents play the programme, come home to its first chord, and go to bed" {

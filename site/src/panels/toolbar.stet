@@ -88,6 +88,7 @@ fn outcome() -> Text {
 fn news() -> Text? {
   if evening.chord is some(chord) {
     names = chord.lengths().map(note_name).join(", ")
+    if chord.lengths().size == 1 { return "The residents play {names}." }
     return "The residents play {names} ({ratio(chord.lengths())})."
   }
 
