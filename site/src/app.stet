@@ -76,10 +76,10 @@ claim before town.store(text) { spells(text, town.showing.mine) }
 
 claim never uses Storage.set except [town.store, aside.put, aside.retry]
 
-// A village becomes the player's own only if it was kept, they built it, or they chose it in the
-// menu.
+// A village becomes the player's own only if it was kept, they built it, they chose it in the
+// menu, or it's theirs with a song that they took home.
 claim never uses Showing.own except [town.load, town.change_to]
-claim never uses town.change_to except [town.build, town.start_from]
+claim never uses town.change_to except [town.build, town.start_from, town.take_song_home]
 
 claim before town.build(next) {
   next != town.showing.village and is_one_step(town.showing.village, next)
@@ -105,8 +105,11 @@ claim never uses town.start_from except [VillageMenu]
 claim never uses town.build except [hand.use_tool, writing.make]
 claim never uses hand.use_tool except [surface.lift, surface.press_key]
 claim never uses writing.make except [SongSheet]
+claim never uses town.take_song_home except [writing.take_song_home]
+claim never uses writing.take_song_home except [SongSheet]
 
-// The player's village is set aside before it's replaced, unless they're changing it in plain view.
+// The player's village is set aside before it's replaced, unless they're changing it in plain view,
+// or it has no song and keeps all of its buildings.
 claim before aside.put(village, _) { village == town.showing.mine }
 
 claim before town.change_to(next) {
@@ -119,6 +122,9 @@ claim before town.change_to(next) {
       and any Song.edited(before, _) returned after {
         before == town.showing.mine.song and next == town.showing.mine.with_song(after)
       })
+    or (town.showing.mine.song.bars.is_empty()
+      and next.hill == town.showing.mine.hill
+      and next.plots == town.showing.mine.plots)
 }
 
 // A copied link holds the village that's showing.

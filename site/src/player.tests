@@ -1,5 +1,5 @@
 // Helpers that use the page as a person would.
-import test_tabs { BrowserTab, css, open_tab }
+import test_tabs { BrowserTab, css, open_tab, wait }
 import ./rules/strings { Span }
 import ./rules/village { Hill }
 import ./sound/speaker { Speaker, Stroke, Touch }
@@ -25,6 +25,11 @@ pub fn click_cell(tab: BrowserTab, column: Int, row: Int) {
 pub fn choose(tab: BrowserTab, item: Str) {
   tab.click("Villages")
   tab.click(item)
+}
+
+pub fn copied_link(tab: BrowserTab) -> Text {
+  choose(tab, "Copy a link to this village")
+  "/#{(tab.copied() else "").cut('#').1 else panic("no link was copied")}"
 }
 
 // What the menu lists under its heading.
@@ -134,4 +139,26 @@ pub fn heard(touch: Touch) -> List<Int> {
   Speaker.sound.calls
     .filter(call => call.args.touch == touch)
     .map(call => Int(call.args.note.length()))
+}
+
+// Waits, and returns each stroke that was bowed just before or meanwhile, as "3.75: 16 3". Of those
+// that come in one instant, only the last is heard.
+pub fn bowed_during(time: Duration, deed: fn()) -> List<Text> {
+  var seen = Speaker.bow.calls.size, strokes = List<Text>()
+  deed()
+  for quarter in 0..=time.ms() / 250 {
+    if quarter > 0 { wait(250ms) }
+    if Speaker.bow.calls[seen..].last() is some(call) {
+      notes = call.args.notes.map(note => " {note.length()}").join("")
+      strokes.push("{(F64(quarter) / 4.0).to_fixed(2)}:{notes}")
+    }
+
+    seen = Speaker.bow.calls.size
+  }
+
+  strokes
+}
+
+pub fn play(tab: BrowserTab, time: Duration) -> List<Text> {
+  bowed_during(time, () => tab.click("Play the song"))
 }

@@ -1,16 +1,11 @@
-import test_tabs { BrowserTab, css, open_tab, wait }
+import test_tabs { css, open_tab, wait }
 import ./player {
-  Silence, bars, choose, earlier_villages, lengths, notice, open_song, opening_lengths, pick_bar,
-  pick_earlier, six, song_bars, use_at,
+  Silence, bars, choose, copied_link, earlier_villages, lengths, notice, open_song, opening_lengths,
+  pick_bar, pick_earlier, six, song_bars, use_at,
 }
 import ./sound/speaker { Speaker }
 
 with test_tabs, Speaker = Silence {}
-
-fn copied_link(tab: BrowserTab) -> Text {
-  choose(tab, "Copy a link to this village")
-  "/#{(tab.copied() else "").cut('#').1 else panic("no link was copied")}"
-}
 
 test "the longest song reaches a reload, a second tab and a friend, unless its link is cut" {
   set_time_limit(120s)

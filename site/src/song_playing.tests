@@ -1,32 +1,11 @@
-import test_tabs { BrowserTab, css, wait }
+import test_tabs { css, wait }
 import ./player {
-  Silence, bars, caption, heard, open_calm, open_song, pick_bar, song_bars, take_down, use_at,
+  Silence, bars, bowed_during, caption, heard, open_calm, open_song, pick_bar, play, song_bars,
+  take_down, use_at,
 }
 import ./sound/speaker { Speaker }
 
 with test_tabs, Speaker = Silence {}
-
-// Waits, and returns each stroke that was bowed just before or meanwhile, as "3.75: 16 3". Of those
-// that come in one instant, only the last is heard.
-fn bowed_during(time: Duration, deed: fn()) -> List<Text> {
-  var seen = Speaker.bow.calls.size, strokes = List<Text>()
-  deed()
-  for quarter in 0..=time.ms() / 250 {
-    if quarter > 0 { wait(250ms) }
-    if Speaker.bow.calls[seen..].last() is some(call) {
-      notes = call.args.notes.map(note => " {note.length()}").join("")
-      strokes.push("{(F64(quarter) / 4.0).to_fixed(2)}:{notes}")
-    }
-
-    seen = Speaker.bow.calls.size
-  }
-
-  strokes
-}
-
-fn play(tab: BrowserTab, time: Duration) -> List<Text> {
-  bowed_during(time, () => tab.click("Play the song"))
-}
 
 test "the residents bow the song once, and then their usual seven bars" {
   tab = open_song()

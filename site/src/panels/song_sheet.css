@@ -1,6 +1,8 @@
 .song { grid-column: 1 / -1; outline: none }
+header { display: flex; align-items: center; gap: 12px; white-space: nowrap }
+header + p { margin: 2px 0 14px }
 .actions { display: flex; flex-wrap: wrap; gap: 8px }
-.actions button { min-height: 42px }
+header button, .actions button { min-height: 42px }
 
 .bars {
   display: grid;

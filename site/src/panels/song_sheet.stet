@@ -15,7 +15,16 @@ pub view SongSheet() {
   live offers = named_chords(town.notes)
 
   <section class="song" aria-labelledby="your-song" tabindex="-1">
-    <h2 id="your-song">"Your song"</h2>
+    // Among the other buttons, this one would leave its place to them halfway through a double click.
+    <header>
+      <h2 id="your-song">"Your song"</h2>
+      if town.can_take_song_home {
+        <button on.click={writing.take_song_home()}>
+          <Icon name={icons.house}/>
+          "Take this song home"
+        </button>
+      }
+    </header>
     if town.song.bars.is_empty() {
       <p class="muted">"Add a bar or a chord, and the residents will bow it after dusk."</p>
     } else {

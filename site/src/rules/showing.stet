@@ -22,3 +22,15 @@ pub fn Showing.shared(village: Village, over: Showing) -> Showing {
 
   Showing { village, is_shared: true, mine: over.mine }
 }
+
+// The player's own village with the song of the shared one, if a shared song is showing.
+pub fn Showing.with_song_taken_home(self) -> Village? {
+  claim (result is not none) == (@is_shared and not @village.song.bars.is_empty())
+
+  // The song arrives bar for bar, and no building changes or comes with it.
+  claim if result is some(home) {
+    home.song == @village.song and home.hill == @mine.hill and home.plots == @mine.plots
+  }
+
+  if @is_shared and not @village.song.bars.is_empty() { @mine.with_song(@village.song) } else { none }
+}

@@ -17,6 +17,7 @@ pub var history = undo.History<Showing>.new()
 pub live village = @showing.village
 pub live notes = notes_of(@village)
 pub live song = @village.song
+pub live can_take_song_home = @showing.with_song_taken_home() is not none
 
 // Takes what a tool, or an edit to the song, has made of the village that's showing.
 pub fn build(next: Village) {
@@ -29,6 +30,30 @@ pub fn build(next: Village) {
 pub fn start_from(next: Village) {
   catch_up()
   if next != @showing.mine { aside.put(@showing.mine, copy next) }
+  change_to(next)
+  save()
+}
+
+// Gives the player's own village the song of the shared one that's showing.
+pub fn take_song_home() {
+  // The song arrives as it was sent, in the player's village as it now is.
+  claim before change_to(home) {
+    @showing.is_shared
+      and home.song == @showing.village.song
+      and home.hill == @showing.mine.hill
+      and home.plots == @showing.mine.plots
+  }
+
+  catch_up()
+  next = @showing.with_song_taken_home() else return
+
+  // A song of their own is out of sight, and Undo wouldn't bring it back after a reload.
+  if not @showing.mine.song.bars.is_empty() and next != @showing.mine {
+    aside.put(@showing.mine, none)
+  }
+
+  // This is a step even if the shared village has the same buildings, when `visit` records none.
+  if next == @village { @history.record(@showing) }
   change_to(next)
   save()
 }

@@ -33,3 +33,14 @@ pub fn make(change: Edit) {
     :delete(place) => @picked = min(place, last)
   }
 }
+
+pub fn take_song_home() {
+  town.take_song_home()
+  shortfall = match town.song.bars.count(bar => not bar.needs(town.notes).is_empty()) {
+    0 => ""
+    1 => " 1 bar needs more strings."
+    lacking => " {lacking} bars need more strings."
+  }
+
+  notices.show("The song is in your village.{shortfall}", kind: :success)
+}

@@ -1,0 +1,173 @@
+import test_tabs { BrowserTab, css, open_tab, wait }
+import ./player {
+  Silence, bars, bowed_during, caption, choose, copied_link, earlier_villages, lengths, notice,
+  open_song, opening_lengths, pick_bar, pick_earlier, play, song_bars, use_at,
+}
+import ./sound/speaker { Speaker }
+
+with test_tabs, Speaker = Silence {}
+
+const take_home = "Take this song home"
+
+// The toast's buttons, from OK on, are part of its text.
+fn expect_notice(tab: BrowserTab, text: Str) { expect notice(tab).cut_text(" OK").0 == text }
+
+const bellwether = "00a0500030100010200020513000100000001200100010400060800010a000"
+const hollow = "00600040100050100045400010320040001020003000300030500050007000"
+const six_plots = "80000000000070000000000000000000000000000000000000000000000000"
+const score = "4fa61i0020008860"
+const song_link = "/#knoll.{score}-{bellwether}"
+
+const sent: List<Text> = [
+  "Bar 1 15 10 6 C major 4 beats",
+  "Bar 2 18 1 beat",
+  "Bar 3 Rest 2 beats",
+  "Bar 4 8 6 8 beats",
+]
+
+const sent_in_six: List<Text> = [
+  "{sent[0]} Needs 15, 10",
+  "{sent[1]} Needs 18",
+  sent[2],
+  "{sent[3]} Needs 8",
+]
+
+// It's built by the keys, which need no Chromium.
+fn open_six_then(link: Str) -> BrowserTab {
+  tab = open_tab("/")
+  choose(tab, "Start on a bare knoll")
+  for column in [0, 6] { use_at(tab, "House", column, 9) }
+  tab.visit(link)
+  tab
+}
+
+fn houses(tab: BrowserTab) -> Int { tab.count(css(".house")) }
+
+test "the button shows only on a shared village that has a song" {
+  tab = open_tab("/")
+  expect not tab.is_visible(take_home)
+  tab.visit("/#knoll-{bellwether}")
+  expect not tab.is_visible(take_home)
+  tab.visit(song_link)
+  expect tab.is_visible(take_home)
+  pick_bar(tab, 2)
+  tab.click("2 beats")
+  expect not tab.is_visible(take_home)
+  tab.click("Undo")
+  expect tab.is_visible(take_home)
+}
+
+test "the song comes home to the player's village, and is kept and shared with it" {
+  tab = open_tab(song_link)
+  if each(false, true) { tab.click(take_home) } else { tab.press_in(take_home, "enter") }
+  at_home = ["{sent[0]} Needs 10"] + sent[1..]
+  expect lengths(tab) == opening_lengths and bars(tab) == at_home
+  expect_notice(tab, "The song is in your village. 1 bar needs more strings.")
+  expect not tab.is_visible(take_home) and tab.is_focused(css(".song"))
+  tab.reload()
+  expect lengths(tab) == opening_lengths and bars(tab) == at_home and not tab.is_visible(take_home)
+  expect copied_link(tab) == "/#saddle.{score}-{hollow}"
+}
+
+test "a song that the village can't play arrives whole, and sounds as its strings are built" {
+  tab = open_six_then(song_link)
+  tab.click(take_home)
+  expect houses(tab) == 2 and lengths(tab) == "6" and bars(tab) == sent_in_six
+  expect_notice(tab, "The song is in your village. 3 bars need more strings.")
+  expect tab.is_disabled("Play the song") and earlier_villages(tab).is_empty()
+  use_at(tab, "House", 14, 9)
+  expect play(tab, 6s) == ["0.00:", "3.00:", "3.75:", "5.25: 8 6"]
+}
+
+test "taking a song home is one Undo step" {
+  tab = open_six_then(song_link)
+  shared = lengths(tab)
+  tab.click(take_home)
+  tab.click("Undo")
+  expect lengths(tab) == shared and bars(tab) == sent and tab.is_visible(take_home)
+  tab.click("Redo")
+  expect lengths(tab) == "6" and bars(tab) == sent_in_six and bars(open_tab("/")) == sent_in_six
+  tab.click("Undo")
+  tab.reload()
+  expect lengths(tab) == "6" and bars(tab).is_empty()
+}
+
+test "the residents carry on at the same bar, on the notes of the player's village" {
+  tab = open_tab(song_link)
+  expect play(tab, 1s) == ["0.00: 15 10 6"]
+
+  // These times count from the press, a second into the song.
+  expect bowed_during(11s, () => tab.click(take_home))
+    == ["0.00:", "2.00: 18", "2.75:", "4.25: 8 6", "10.25: 18 9 6"]
+}
+
+test "the song joins what another tab has built meanwhile, and reaches that tab" {
+  tab = open_six_then(song_link)
+  other = open_tab("/")
+  use_at(other, "House", 14, 9)
+  tab.click(take_home)
+  for shown in [tab, other] {
+    expect houses(shown) == 3 and lengths(shown) == "6 8"
+    expect bars(shown) == sent_in_six[..3] + [sent[3]]
+  }
+
+  expect copied_link(tab)
+    == "/#knoll.{score}-80000000000070000000000000003000000000000000000000000000000000"
+}
+
+test "a song that comes back on the player's own buildings is taken home like any other" {
+  tab = open_six_then("/#knoll.2600-{six_plots}")
+  tab.click(take_home)
+  expect_notice(tab, "The song is in your village.")
+  expect not tab.is_visible(take_home)
+  tab.click("Undo")
+  expect tab.is_visible(take_home) and bars(tab) == ["Bar 1 6 2 beats"]
+  tab.click("Redo")
+  expect not tab.is_visible(take_home)
+  tab.reload()
+  expect bars(tab) == ["Bar 1 6 2 beats"]
+  tab.click("Call the evening")
+  wait(7s)
+  expect caption(tab) == "The residents play E4."
+}
+
+test "a song that the player already had is set aside with its village, and outlasts a reload" {
+  tab = open_song()
+  tab.visit(song_link)
+  tab.click(take_home)
+  tab.reload()
+  expect copied_link(tab) == "/#saddle.{score}-{hollow}"
+  expect earlier_villages(tab) == ["The saddle, 18 houses, 10 notes, 4 bars"]
+  pick_earlier(tab, 0)
+  expect lengths(tab) == opening_lengths and bars(tab) == song_bars
+}
+
+test "taking the same song again goes home in one step, and sets nothing aside" {
+  tab = open_six_then(song_link)
+  tab.click(take_home)
+  tab.visit(song_link)
+  tab.click(take_home)
+  expect bars(tab) == sent_in_six and earlier_villages(tab).is_empty()
+  tab.click("Undo")
+  expect bars(tab) == sent and tab.is_visible(take_home)
+}
+
+test "the longest song comes home, though no bar of it can be played" {
+  longest = "8uts".repeat(32)
+  tab = open_six_then("/#knoll.{longest}-{bellwether}")
+  tab.click(take_home)
+  expect_notice(tab, "The song is in your village. 32 bars need more strings.")
+  expect copied_link(tab) == "/#knoll.{longest}-{six_plots}"
+}
+
+test "a finger takes a song home on a small phone, and leaves no other button in its place" {
+  set_time_limit(120s)
+  tab = open_tab(song_link)
+  tab.resize(320, 568)
+  expect not tab.overflows_horizontally(css("html"))
+  button = tab.bounding_box(take_home)
+  reach = button.y + button.height - tab.bounding_box(css(".song")).y
+  tab.tap(take_home)
+  expect lengths(tab) == opening_lengths and bars(tab).size == 4
+  expect tab.bounding_box(css(".actions")).y - tab.bounding_box(css(".song")).y > reach
+}
