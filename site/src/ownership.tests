@@ -33,6 +33,7 @@ type Step =
   | use(Tool)
   | add_bar
   | delete_first_bar
+  | take_song_home
   | undo
   | redo
   | listen
@@ -99,6 +100,17 @@ fn Model.build(edit self, built: Village) {
   @make_mine(built)
 }
 
+fn Model.shows_shared_song(self) -> Bool { @is_shared() and not @shown().song.bars.is_empty() }
+
+fn Model.take_song_home(edit self) {
+  if not @shows_shared_song() { return }
+  song = copy @shown().song
+  if @kept.song != Song {} and @kept.song != song { @set_aside(none) }
+  @at += 1
+  @trail.truncate(@at)
+  @trail.push(Seen { village: @kept.with_song(song) })
+}
+
 fn with_rest(village: Village) -> Village {
   bars = village.song.bars
   if bars.size == 32 {
@@ -136,6 +148,7 @@ fn Model.follow(edit self, step: Step) {
     :use(tool) => @build(tool.applied_to(@shown(), middle))
     :add_bar => @build(with_rest(@shown()))
     :delete_first_bar => @build(without_first_bar(@shown()))
+    :take_song_home => @take_song_home()
     :undo => @at = max(@at - 1, 0)
     :redo => @at = min(@at + 1, @trail.size - 1)
     :listen | :open_broken_link | :copy_link => {}
@@ -179,6 +192,7 @@ fn perform(tab: BrowserTab, step: Step, model: Model) {
       pick_bar(tab, 1)
       tab.click("Delete")
     }
+    :take_song_home => if model.shows_shared_song() { tab.click("Take this song home") }
     :undo => tab.press("ctrl+z")
     :redo => tab.press("ctrl+shift+z")
     :listen => {
@@ -219,10 +233,12 @@ fn expect_no_loss(
   is_tool_work = Tool.all.any(tool => tool.applied_to(before.kept, middle) == after.kept)
   is_song_work =
     after.kept == with_rest(before.kept) or after.kept == without_first_bar(before.kept)
+  only_gained_a_song = after.kept.with_song(Song {}) == before.kept
   expect is_from_menu(before.kept)
     or step is :undo | :other_tab(_)
     or (step is :use(_) | :redo and is_tool_work and not was_shared)
     or (step is :add_bar | :delete_first_bar | :redo and is_song_work and not was_shared)
+    or (step is :take_song_home | :redo and only_gained_a_song)
     or (step is :redo and pushed_off.has(before.kept))
 }
 
@@ -250,6 +266,7 @@ fn compare(steps: [Step], listed: Int = 0, is_frozen: Bool = false) {
     expect lengths(tab) == notes_of(model.shown()).map(note => "{note.length()}").join(" ")
     expect tab.count(css(".house")) == model.shown().plots.count(plot => plot.storeys > 0)
     expect tab.count(css(".bar")) == model.shown().song.bars.size
+    expect tab.is_visible("Take this song home") == model.shows_shared_song()
     expect tab.stored(:local, "village") == as_stored(model.kept)
     expect after.earlier == model.earlier
     expect tab.is_disabled("Undo") == (model.at == 0)
@@ -285,7 +302,7 @@ fn long_visit(seed: Int) -> List<Step> {
       :with_song(hill),
     ]
     source = sources[rng.below(4)]
-    steps.append(match rng.below(62) {
+    steps.append(match rng.below(68) {
       0..=17 => [:open_link(source)]
       18..=27 => [:use(Tool.all[rng.below(4)])]
       28..=34 => List.filled(1 + rng.below(8), Step.undo)
@@ -299,6 +316,8 @@ fn long_visit(seed: Int) -> List<Step> {
       49..=52 => [:pick_earlier(u8(rng.below(256)))]
       53..=57 => [:add_bar]
       58..=60 => [:delete_first_bar]
+      61..=63 => [:take_song_home]
+      64..=66 => [:open_link(:with_song(hill)), :take_song_home]
       else => [:other_tab(source)]
     })
   }
@@ -343,4 +362,20 @@ test "a tab that missed another's write does just what it would have done if it 
 test "a tab that missed another's song doesn't write over it" {
   next = each(Step.use(:house), :add_bar, :start_from(:knoll))
   compare([:other_tab(:with_song(:knoll)), next, :reload], is_frozen: true)
+}
+
+test "a tab that missed another's buildings or song loses neither by taking a song home" {
+  // In the second case, the other tab has deleted one of the player's two bars.
+  missed = each(Source.built(:saddle, [Cell { column: 9, row: 3 }], []), :in_history(1))
+  opening: List<Step> = [:add_bar, :add_bar, :open_link(:with_song(:slope))]
+  compare(opening + [:other_tab(missed), :take_song_home, :undo, :redo], is_frozen: true)
+}
+
+test "a song that's taken home over another pushes only the oldest off a full list" {
+  compare([:add_bar, :open_link(:with_song(:slope)), :take_song_home, :undo, :redo], listed: 8)
+}
+
+test "a shared village that's just the same as the player's goes home in one step" {
+  opening: List<Step> = [:open_link(:with_song(:slope)), :other_tab(:with_song(:slope))]
+  compare(opening + [:take_song_home] + back_and_forth)
 }
