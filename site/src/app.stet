@@ -79,7 +79,7 @@ claim never uses Storage.set except [town.store, aside.put, aside.retry]
 // A village becomes the player's own only if it was kept, they built it, they chose it in the
 // menu, or it's theirs with a song that they took home.
 claim never uses Showing.own except [town.load, town.change_to]
-claim never uses town.change_to except [town.build, town.start_from, town.take_song_home]
+claim never uses town.change_to except [town.build, town.start_from, town.go_home]
 
 claim before town.build(next) {
   next != town.showing.village and is_one_step(town.showing.village, next)
@@ -99,17 +99,25 @@ claim before town.start_from(next) {
   aside.villages.has(next) or any hill: Hill { next == Village(hill) or next == preset(hill) }
 }
 
+// A song that's taken home arrives as it was sent, and no building changes or comes with it.
+claim before town.go_home(next) {
+  town.showing.is_shared
+    and next.song == town.showing.village.song
+    and next.hill == town.showing.mine.hill
+    and next.plots == town.showing.mine.plots
+}
+
 // Only the menu, a press on the village or the song's panel does that. A hover, a timer or a link
 // never does.
 claim never uses town.start_from except [VillageMenu]
 claim never uses town.build except [hand.use_tool, writing.make]
 claim never uses hand.use_tool except [surface.lift, surface.press_key]
 claim never uses writing.make except [SongSheet]
-claim never uses town.take_song_home except [writing.take_song_home]
+claim never uses town.go_home except [writing.take_song_home]
 claim never uses writing.take_song_home except [SongSheet]
 
 // The player's village is set aside before it's replaced, unless they're changing it in plain view,
-// or it has no song and keeps all of its buildings.
+// or it has no song to lose and is only being given one that they took home.
 claim before aside.put(village, _) { village == town.showing.mine }
 
 claim before town.change_to(next) {
@@ -122,7 +130,8 @@ claim before town.change_to(next) {
       and any Song.edited(before, _) returned after {
         before == town.showing.mine.song and next == town.showing.mine.with_song(after)
       })
-    or (town.showing.mine.song.bars.is_empty()
+    or (Showing.with_song_taken_home returned _
+      and town.showing.mine.song.bars.is_empty()
       and next.hill == town.showing.mine.hill
       and next.plots == town.showing.mine.plots)
 }

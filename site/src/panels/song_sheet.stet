@@ -15,7 +15,7 @@ pub view SongSheet() {
   live offers = named_chords(town.notes)
 
   <section class="song" aria-labelledby="your-song" tabindex="-1">
-    // Among the other buttons, this one would leave its place to them halfway through a double click.
+    // The button stands apart, so that no other takes its place halfway through a double click.
     <header>
       <h2 id="your-song">"Your song"</h2>
       if town.can_take_song_home {

@@ -32,5 +32,9 @@ pub fn Showing.with_song_taken_home(self) -> Village? {
     home.song == @village.song and home.hill == @mine.hill and home.plots == @mine.plots
   }
 
-  if @is_shared and not @village.song.bars.is_empty() { @mine.with_song(@village.song) } else { none }
+  if @is_shared and not @village.song.bars.is_empty() {
+    @mine.with_song(@village.song)
+  } else {
+    none
+  }
 }

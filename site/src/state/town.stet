@@ -34,19 +34,8 @@ pub fn start_from(next: Village) {
   save()
 }
 
-// Gives the player's own village the song of the shared one that's showing.
-pub fn take_song_home() {
-  // The song arrives as it was sent, in the player's village as it now is.
-  claim before change_to(home) {
-    @showing.is_shared
-      and home.song == @showing.village.song
-      and home.hill == @showing.mine.hill
-      and home.plots == @showing.mine.plots
-  }
-
-  catch_up()
-  next = @showing.with_song_taken_home() else return
-
+// Takes the player's own village, with the song of the shared one that's showing.
+pub fn go_home(next: Village) {
   // A song of their own is out of sight, and Undo wouldn't bring it back after a reload.
   if not @showing.mine.song.bars.is_empty() and next != @showing.mine {
     aside.put(@showing.mine, none)

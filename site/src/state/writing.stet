@@ -35,7 +35,9 @@ pub fn make(change: Edit) {
 }
 
 pub fn take_song_home() {
-  town.take_song_home()
+  town.catch_up()
+  town.go_home(town.showing.with_song_taken_home() else return)
+
   shortfall = match town.song.bars.count(bar => not bar.needs(town.notes).is_empty()) {
     0 => ""
     1 => " 1 bar needs more strings."
