@@ -23,6 +23,10 @@ pub view Help(on.close) {
       "Write up to 32 bars, and the residents bow them before their own chords. "
       "A bar is silent while the village lacks any of its lengths. The song is kept and shared with its village."
     </Lesson>
+    <Lesson title="A shared song">
+      "Take it home to hear it on your own strings. "
+      "If your village has another song, you’ll find that one under Earlier villages."
+    </Lesson>
     <Lesson title="Keys">
       "Tab to the village, aim with the arrows, and press Enter. "
       "In the song, Left, Right, Home and End go from bar to bar, and the picked bar’s controls come after the last."
