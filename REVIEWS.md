@@ -66,3 +66,57 @@ I saw each of these. They're as README.md has it, or could be meant, but they ca
 - **A damaged save is dropped without a word.** With its last character cut off, the page opened on
   Harp Hollow, and the first build wrote over it.
 - Of two tabs that added a bar in the same millisecond, one bar was lost, as README.md says.
+
+## 2027-01-08, of 251b7f1
+
+A second look at the same code, where the review above didn't go. Its two bugs are still open. I drove
+the built page in Chromium, with emulated touch and no phone, and measured the sound without hearing it.
+Apart from what's below, these were right:
+
+- About 2,300 random clicks and keys, by day and during the evening, at four window sizes and three
+  pixel densities. The ghost, the drawn strings and the list agreed with a separate model, each bowed
+  note had a resident, and there was no error.
+- Closing the menu or the help by a press on the village, a pinch, and the right and middle buttons.
+  None of them builds.
+- Keys with nothing in focus, in the menu and the help, held down, and on a Russian layout. The
+  picture follows the keys' aim in windows from 341 × 192 to 3440 × 1300.
+- 25 minutes of live sound, through gales and evenings: memory leveled off, and no voices piled up.
+  The song keeps time in a hidden tab. Hard strumming in a gale didn't clip, with up to 143 notes.
+- German and Arabic locales, and a link with a query before its #.
+
+### Bug
+
+SIX and LINK are as above.
+
+**3. On a phone's side, a double tap on a notice's OK builds, and so replaces your village.**
+
+It's like bug 2, but needs no menu, so a cure that's only in the menu would leave it.
+
+- Input: with SIX as yours, open LINK on a touch screen of 844 × 390. The notice "This is a shared
+  village" lies over the hill. Tap its OK twice, at (758, 331), with 0.1 or 0.25 s between the taps.
+- Right answer: the notice goes, and SIX is still yours. README.md says that looking at a shared
+  village never replaces yours. The song's buttons ignore such a second tap: at 360 × 780, where
+  "Take this song home" lies under OK, the same taps change nothing.
+- What it did, every time, and at 740 × 360 too: it built a cottage on plot 28, and kept that village
+  as yours, with no notice. A reload showed it in place of SIX. SIX went to Earlier villages, and with
+  eight there already, the oldest was lost. Undo is off the screen at this size.
+
+### For the owner to decide
+
+- **A bar's own strings sound on through a rest.** With strings of 12 and 6, play a bar of both for
+  1 beat, and then a rest. From 0.3 to 1.05 s into the rest, the sound is only 12 dB below the bar.
+  With 8 and 6 it's 25 dB below, and a 6 alone is silent. README.md allows sympathy to ring on, but
+  also says it's tested that "a bar is silent a quarter of a second after it ends". Those tests use
+  11, 7 and 5, which aren't related. Should a bar's bowed strings answer each other?
+- **On a slow device, a crowded village drags the song.** At 390 × 800, with Chromium's CPU slowed
+  four times and no GPU, 16 bars of length 1 for 1 beat took 25 s in place of 12, and single bars took
+  from 0.8 to 4.6 s. The village has 143 notes, and is
+  `saddle-9070605050404030301a1b1b1c1c1c1c1c1c1c1b1b1b3040405050607080a0`. At full speed it took
+  12.3 s. Harp Hollow, slowed, took 13.3 s for 16 such bars of length 6.
+- **On a small phone's side, the buttons cover the top row.** At 740 × 360, a tap on the middle of
+  plots 23 to 28 or 30 at height 14 lands on Listen, Villages or Help. On plot 25 only the lowest
+  3 pixels of the cell build, and the picture doesn't scroll there. At 844 × 390 each middle is clear.
+- **A reload loses a shared village.** The link is gone from the address bar and from Back, so it has
+  to be found again. And if the browser refuses the clipboard, there's no other way to get a link.
+- **Calm doesn't stop a gust's rush.** Press it as a breeze's gust begins, and the noise still swells
+  for about 4 s, and lasts for 6.
