@@ -16,9 +16,9 @@ WATCH = """
 
 
 class Visitor:
-    """Has built SIX in a new browser, and then opened a link, if there is one."""
+    """Has a village of their own in a new browser, and has opened a link, if there is one."""
 
-    def __init__(self, browser, width, height, link="", has_finger=True):
+    def __init__(self, browser, width, height, link="", mine=SIX, has_finger=True):
         self.browser, self.has_finger = browser, has_finger
         self.profile = browser.call("Target.createBrowserContext")
         target = browser.call("Target.createTarget", url="about:blank", **self.profile)
@@ -28,7 +28,7 @@ class Visitor:
         self.call("Emulation.setDeviceMetricsOverride", **size)
         self.call("Emulation.setTouchEmulationEnabled", enabled=has_finger)
         self.call("Page.navigate", url=f"{browser.site}icon.svg")
-        self.run(f"localStorage.village = JSON.stringify('{SIX}')")
+        self.run(f"localStorage.village = JSON.stringify('{mine}')")
         self.call("Page.navigate", url=f"{browser.site}#{link}")
         self.until("document.getElementById('village') && !location.hash")
 
