@@ -1,12 +1,14 @@
 // The picture's top layer, which hears the pointer and the keys.
+import browser
 import ../state/hand
 import ../state/ringing
 import ../state/town
 import ./layout { Point, height, width }
+import ./slips
 import ./strumming { crossed, touched }
 
 // The pointer that's held down. The tool is used when it lifts, so a drag can adjust the aim.
-var pressed: Int? = none
+var pressed: PointerEvent? = none
 
 // Where each pointer last was, since several fingers can strum at once.
 var last_points = Map<Int, Point>()
@@ -38,7 +40,7 @@ fn point_of(event: PointerEvent) -> Point {
 
 fn press(event: PointerEvent) {
   if event.button != 0 { return }
-  @pressed = event.id
+  @pressed = event
   _ = @last_points.swap_remove(event.id)
   if hand.tool == :strum { ringing.strum(touched(town.notes, point_of(event))) }
   move(event)
@@ -56,10 +58,33 @@ fn move(event: PointerEvent) {
 }
 
 fn lift(event: PointerEvent) {
-  if @pressed != event.id { return }
+  began = @pressed else return
+  if began.id != event.id { return }
   @pressed = none
   if hand.tool == :strum { return }
-  hand.aim_at(point_of(event).cell())
+  if slips.may_have_stopped_scroll(began) {
+    use_tool_if_clicked(point_of(event))
+  } else {
+    use_tool_at(point_of(event))
+  }
+}
+
+// The browser follows a tap with a click at once, but sends none for a touch that stopped a scroll.
+action use_tool_if_clicked(point: Point) {
+  restart if running
+
+  await race(
+    () => await Window.wait_for(["pointerdown"]),
+    () => {
+      _ = await document.element("svg#village").next_click()
+      use_tool_at(point)
+      let_go()
+    },
+  )
+}
+
+fn use_tool_at(point: Point) {
+  hand.aim_at(point.cell())
   hand.use_tool()
 }
 
