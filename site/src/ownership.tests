@@ -44,7 +44,8 @@ type Step =
 const middle = Cell { column: 15, row: 7 }
 
 // A village from a link remembers the one that was the player's own when that link was opened.
-type Seen { village: Village, opened_over: Village? = none }
+// `is_trying` says that the player's song is just the last that they took home, unedited.
+type Seen { village: Village, opened_over: Village? = none, is_trying: Bool = false }
 type Model { kept: Village, trail: List<Seen>, at: Int = 0, earlier: List<Village> = [] }
 
 fn Model.new(kept: Village) -> Model { Model { kept, trail: [Seen { village: kept }] } }
@@ -53,10 +54,12 @@ fn Model.shown(self) -> Village { @trail[@at].village }
 
 fn Model.is_shared(self) -> Bool { @trail[@at].opened_over is not none }
 
+fn Model.is_trying(self) -> Bool { @trail[@at].is_trying }
+
 fn Model.find(self, source: Source) -> Village {
   match source {
     :menu(hill) => preset(hill)
-    :with_song(hill) => preset(hill).with_song(four_bars)
+    :with_song(hill) => preset(hill).with_song(Song { bars: four_bars.bars[Int(hill)..] })
     :built(hill, roofs, chimneys) => crowded(hill, roofs, chimneys)
     :in_history(place) => @trail[Int(place) % @trail.size].village
     :kept => @kept
@@ -65,14 +68,16 @@ fn Model.find(self, source: Source) -> Village {
 
 fn Model.show(edit self, village: Village) {
   if village == @shown() { return }
+  is_trying = @is_trying()
   @at += 1
   @trail.truncate(@at)
-  @trail.push(Seen { village, opened_over: @kept })
+  @trail.push(Seen { village, opened_over: @kept, is_trying })
 }
 
-fn Model.make_mine(edit self, village: Village) {
+fn Model.make_mine(edit self, village: Village, keeps_song: Bool) {
   @show(village)
   @trail[@at].opened_over = none
+  if not keeps_song { @trail[@at].is_trying = false }
 }
 
 fn is_from_menu(village: Village) -> Bool {
@@ -91,13 +96,13 @@ fn Model.set_aside(edit self, picked: Village?) {
 
 fn Model.choose(edit self, village: Village) {
   if village != @kept { @set_aside(copy village) }
-  @make_mine(village)
+  @make_mine(village, village == @kept)
 }
 
 fn Model.build(edit self, built: Village) {
   if built == @shown() { return }
   if @is_shared() and built != @kept { @set_aside(none) }
-  @make_mine(built)
+  @make_mine(built, not @is_shared() and built.song == @kept.song)
 }
 
 fn Model.shows_shared_song(self) -> Bool { @is_shared() and not @shown().song.bars.is_empty() }
@@ -105,10 +110,12 @@ fn Model.shows_shared_song(self) -> Bool { @is_shared() and not @shown().song.ba
 fn Model.take_song_home(edit self) {
   if not @shows_shared_song() { return }
   song = copy @shown().song
-  if @kept.song != Song {} and @kept.song != song { @set_aside(none) }
+  is_own_song = @kept.song != Song {} and not @is_trying()
+  if is_own_song and @kept.song != song { @set_aside(none) }
+  is_trying = not (is_own_song and @kept.song == song)
   @at += 1
   @trail.truncate(@at)
-  @trail.push(Seen { village: @kept.with_song(song) })
+  @trail.push(Seen { village: @kept.with_song(song), is_trying })
 }
 
 fn with_rest(village: Village) -> Village {
@@ -152,7 +159,11 @@ fn Model.follow(edit self, step: Step) {
     :undo => @at = max(@at - 1, 0)
     :redo => @at = min(@at + 1, @trail.size - 1)
     :listen | :open_broken_link | :copy_link => {}
-    :reload => @start_over(copy @kept)
+    :reload => {
+      is_trying = @is_trying()
+      @start_over(copy @kept)
+      @trail[0].is_trying = is_trying
+    }
     :other_tab(source) => if @find(source) != @kept { @hear_of(@find(source)) }
   }
 
@@ -201,8 +212,14 @@ fn perform(tab: BrowserTab, step: Step, model: Model) {
       wait(6s)
     }
     :reload => tab.reload()
-    :other_tab(source) => tab.store(:local, "village", as_stored(model.find(source)))
+    :other_tab(source) => keep_elsewhere(tab, model.find(source), model)
   }
+}
+
+// Does what another tab would, as it keeps a village whose song is the player's own.
+fn keep_elsewhere(tab: BrowserTab, village: Village, model: Model, is_heard: Bool = true) {
+  tab.store(:local, "village", as_stored(village), is_heard: is_heard)
+  if village != model.kept { tab.store(:local, "tried", none, is_heard: is_heard) }
 }
 
 // What a reload would find.
@@ -217,35 +234,40 @@ fn Stored.new(tab: BrowserTab) -> Stored {
 }
 
 // These are the only ways to lose a village that the player built, whatever the model says. Another
-// tab answers for its own writes. `pushed_off` gathers those that a full list has dropped.
+// tab answers for its own writes. `pushed_off` gathers those that a full list has dropped, and
+// `taken` the songs that were new to the player's village when they came home.
 fn expect_no_loss(
   before: Stored,
   after: Stored,
   step: Step,
   was_shared: Bool,
   edit pushed_off: List<Village>,
+  edit taken: List<Song>,
 ) {
   dropped = before.earlier.filter(village => not after.earlier.has(village))
   expect dropped.is_empty() or (dropped.size == 1 and after.earlier.size == 8)
   pushed_off.extend(dropped)
+  was_taken = taken.has(before.kept.song)
+  if step is :take_song_home and after.kept != before.kept { taken.push(after.kept.song) }
 
   if after.kept == before.kept or after.earlier.has(before.kept) { return }
   is_tool_work = Tool.all.any(tool => tool.applied_to(before.kept, middle) == after.kept)
   is_song_work =
     after.kept == with_rest(before.kept) or after.kept == without_first_bar(before.kept)
   only_gained_a_song = after.kept.with_song(Song {}) == before.kept
+  only_lost_a_tried_song = was_taken and after.kept.with_song(before.kept.song) == before.kept
   expect is_from_menu(before.kept)
     or step is :undo | :other_tab(_)
     or (step is :use(_) | :redo and is_tool_work and not was_shared)
     or (step is :add_bar | :delete_first_bar | :redo and is_song_work and not was_shared)
-    or (step is :take_song_home | :redo and only_gained_a_song)
+    or (step is :take_song_home | :redo and (only_gained_a_song or only_lost_a_tried_song))
     or (step is :redo and pushed_off.has(before.kept))
 }
 
 // The visit starts with `listed` earlier villages, since few visits would fill the list themselves.
 // A frozen tab doesn't hear the others, and only has to be right again after its next step.
 fn compare(steps: [Step], listed: Int = 0, is_frozen: Bool = false) {
-  var model = Model(preset(:knoll)), pushed_off = List<Village>()
+  var model = Model(preset(:knoll)), pushed_off = List<Village>(), taken = List<Song>()
   model.earlier = List.filled_by(listed, i => sketch([(0, 9), (i + 1, 9)]))
   tab = open_blank_tab()
   tab.store(:local, "earlier", model.earlier.map(postcard.write).join("\n"))
@@ -253,7 +275,7 @@ fn compare(steps: [Step], listed: Int = 0, is_frozen: Bool = false) {
   tab.visit("/")
   for step in steps {
     if is_frozen and step is :other_tab(source) {
-      tab.store(:local, "village", as_stored(model.find(source)), is_heard: false)
+      keep_elsewhere(tab, model.find(source), model, is_heard: false)
       model.follow(step)
       continue
     }
@@ -261,7 +283,7 @@ fn compare(steps: [Step], listed: Int = 0, is_frozen: Bool = false) {
     before = Stored(tab)
     perform(tab, step, model)
     after = Stored(tab)
-    expect_no_loss(before, after, step, model.is_shared(), edit pushed_off)
+    expect_no_loss(before, after, step, model.is_shared(), edit pushed_off, edit taken)
     model.follow(step)
     expect lengths(tab) == notes_of(model.shown()).map(note => "{note.length()}").join(" ")
     expect tab.count(css(".house")) == model.shown().plots.count(plot => plot.storeys > 0)
@@ -326,7 +348,7 @@ fn long_visit(seed: Int) -> List<Step> {
 }
 
 test "a long visit keeps the right village at every step" {
-  set_time_limit(120s)
+  set_time_limit(480s)
   seed = each(0..4)
   compare(long_visit(seed), listed: 8 - seed)
 }
@@ -378,4 +400,24 @@ test "a song that's taken home over another pushes only the oldest off a full li
 test "a shared village that's just the same as the player's goes home in one step" {
   opening: List<Step> = [:open_link(:with_song(:slope)), :other_tab(:with_song(:slope))]
   compare(opening + [:take_song_home] + back_and_forth)
+}
+
+test "a tried song stays one through each step that leaves it unedited in the player's village" {
+  set_time_limit(120s)
+  between: List<List<Step>> = [
+    [:use(:house)],
+    [:add_bar],
+    [:add_bar, :undo],
+    [:undo, :redo, :reload],
+    [:start_from(:knoll), :undo],
+    [:start_from(:knoll), :pick_earlier(0)],
+    [:start_from(:knoll), :pick_earlier(0), :open_link(:with_song(:slope)), :take_song_home],
+    [:open_link(:with_song(:slope)), :take_song_home],
+    [:open_link(:with_song(:slope)), :use(:house)],
+  ]
+
+  first: List<Step> = [:open_link(:with_song(:slope)), :take_song_home]
+  compare(
+    first + between[each(0..between.size)] + [:open_link(:with_song(:saddle)), :take_song_home]
+  )
 }

@@ -1,4 +1,5 @@
 // Taking one song home after another.
+import random
 import test_tabs { BrowserTab, open_tab }
 import ./player {
   Silence, bars, choose, earlier_villages, lengths, opening_lengths, pick_bar, six, use_at,
@@ -67,4 +68,55 @@ test "a song that was already the player's when they took it home stays theirs" 
   expect listed(tab).is_empty()
   try_song(tab, 7)
   expect listed(tab) == [six_with("4600")]
+}
+
+type Deed = try_one | try_and_undo | edit_bar | edit_and_undo | edit_and_change_back | build
+
+// What's stored, as the hill's name with the song, and then the plots.
+fn kept(tab: BrowserTab) -> Text { (tab.stored(:local, "village") else "").replace("\"", "") }
+
+fn switch_beats(tab: BrowserTab) {
+  pick_bar(tab, 1)
+  tab.click(if bars(tab)[0].contains("4 beats") { "2 beats" } else { "4 beats" })
+}
+
+// There are only three songs, so that the one that's taken is often the one that's there.
+test "in any tab, trying a song sets aside the player's own work, and nothing else" {
+  set_time_limit(240s)
+  var rng = random.new(each(0..3)), tabs: List<BrowserTab> = [build_six(), open_tab("/")]
+  for label in ["Add a bar", "6 E4"] { tabs[0].click(label) }
+  var is_own_work = true
+  for turn in 0..30 {
+    tab = tabs[rng.below(2)]
+    if rng.below(4) == 0 { tab.reload() }
+    deed = if rng.below(2) == 0 { Deed.try_one } else { Deed.all[rng.below(Deed.all.size)] }
+    match deed {
+      :try_one | :try_and_undo => {
+        (mine, before) = (kept(tab), listed(tab))
+        try_song(tab, 5 + rng.below(3))
+        is_replaced = kept(tab) != mine
+        if is_own_work and is_replaced {
+          expect listed(tab).first() == mine
+        } else {
+          expect listed(tab) == before
+        }
+
+        if deed == :try_and_undo {
+          for _ in 0..2 { tab.click("Undo") }
+        } else if is_replaced {
+          is_own_work = false
+        }
+      }
+      :edit_bar | :edit_and_change_back => {
+        switch_beats(tab)
+        if deed == :edit_and_change_back { switch_beats(tab) }
+        is_own_work = true
+      }
+      :edit_and_undo => {
+        switch_beats(tab)
+        tab.click("Undo")
+      }
+      :build => use_at(tab, "House", 15, 8 + turn % 3)
+    }
+  }
 }
