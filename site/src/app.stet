@@ -74,7 +74,12 @@ claim before Speaker.pluck(notes) {
 // What's kept is the player's own village, even while a shared one is showing.
 claim before town.store(text) { spells(text, town.showing.mine) }
 
-claim never uses Storage.set except [town.store, aside.put, aside.retry]
+// It's marked in storage only while the player is trying its song.
+claim before town.store_tried(text) {
+  text.is_empty() or (town.showing.is_trying_song and spells(text, town.showing.mine))
+}
+
+claim never uses Storage.set except [town.store, town.store_tried, aside.put, aside.retry]
 
 // A village becomes the player's own only if it was kept, they built it, they chose it in the
 // menu, or it's theirs with a song that they took home.
@@ -117,10 +122,10 @@ claim never uses town.go_home except [writing.take_song_home]
 claim never uses writing.take_song_home except [SongSheet]
 
 // The player's village is set aside before it's replaced, unless they're changing it in plain view,
-// or it has no song to lose and is only being given one that they took home.
+// or it has no song of their own to lose and is only being given one that they took home.
 claim before aside.put(village, _) { village == town.showing.mine }
 
-claim before town.change_to(next) {
+claim before town.change_to(next, _) {
   aside.put called
     or next == town.showing.mine
     or (not town.showing.is_shared and any tool: Tool {
@@ -131,9 +136,26 @@ claim before town.change_to(next) {
         before == town.showing.mine.song and next == town.showing.mine.with_song(after)
       })
     or (Showing.with_song_taken_home returned _
-      and town.showing.mine.song.bars.is_empty()
+      and (town.showing.mine.song.bars.is_empty() or town.showing.is_trying_song)
       and next.hill == town.showing.mine.hill
       and next.plots == town.showing.mine.plots)
+}
+
+// The player starts trying a song only by taking it home in place of another, or of none. They stop
+// as soon as it changes, so a song that they wrote or edited is never one that they're trying.
+claim before town.change_to(next, is_trying_song) {
+  if is_trying_song {
+    if next.song == town.showing.mine.song {
+      town.showing.is_trying_song
+    } else {
+      Showing.with_song_taken_home returned _ and next.song == town.showing.village.song
+    }
+  }
+}
+
+// Taking a song home never sets aside one that they were only trying.
+claim before aside.put(_, _) {
+  if Showing.with_song_taken_home returned _ { not town.showing.is_trying_song }
 }
 
 // A copied link holds the village that's showing.

@@ -27,6 +27,8 @@ fn try_song(tab: BrowserTab, length: Int) {
   tab.click("Take this song home")
 }
 
+fn kept(tab: BrowserTab) -> Text { (tab.stored(:local, "village") else "").replace("\"", "") }
+
 fn listed(tab: BrowserTab) -> List<Text> {
   (tab.stored(:local, "earlier") else "").lines().map(line => Text(line))
 }
@@ -70,10 +72,41 @@ test "a song that was already the player's when they took it home stays theirs" 
   expect listed(tab) == [six_with("4600")]
 }
 
-type Deed = try_one | try_and_undo | edit_bar | edit_and_undo | edit_and_change_back | build
+test "if the page can't tell that a song was only tried, it sets the song aside" {
+  tab = build_six()
+  try_song(tab, 1)
+  match each("lost", "damaged", "edited by an older page") {
+    "lost" => tab.store(:local, "tried", none)
+    "damaged" => tab.store(:local, "tried", "\{")
+    else => tab.store(:local, "village", "\"{six_with("2100")}\"")
+  }
 
-// What's stored, as the hill's name with the song, and then the plots.
-fn kept(tab: BrowserTab) -> Text { (tab.stored(:local, "village") else "").replace("\"", "") }
+  if each(false, true) { tab.reload() }
+  mine = kept(tab)
+  try_song(tab, 2)
+  expect listed(tab) == [mine]
+}
+
+test "a tab that missed an edit sets the song aside, even if it was changed back" {
+  tab = build_six()
+  try_song(tab, 1)
+  tab.store(:local, "tried", "", is_heard: false)
+  try_song(tab, 2)
+  expect listed(tab) == [six_with("4100")]
+}
+
+test "songs that are tried while storage is full aren't set aside once there's room" {
+  tab = build_six()
+  tab.set_storage_full(true)
+  for length in 1..=2 { try_song(tab, length) }
+  tab.set_storage_full(false)
+  try_song(tab, 3)
+  tab.reload()
+  try_song(tab, 4)
+  expect kept(tab) == six_with("4400") and listed(tab).is_empty()
+}
+
+type Deed = try_one | try_and_undo | edit_bar | edit_and_undo | edit_and_change_back | build
 
 fn switch_beats(tab: BrowserTab) {
   pick_bar(tab, 1)

@@ -25,7 +25,8 @@ pub view Help(on.close) {
     </Lesson>
     <Lesson title="A shared song">
       "Take it home to hear it on your own strings. "
-      "If your village has another song, you’ll find that one under Earlier villages."
+      "If your village has a song that you wrote or edited, you’ll find that one under Earlier villages. "
+      "The last song that you took home, if it’s unedited, is just replaced. Its link still has it, and so does Undo."
     </Lesson>
     <Lesson title="Keys">
       "Tab to the village, aim with the arrows, and press Enter. "

@@ -3,24 +3,28 @@
 import ./village { Village }
 
 // A village is shared while it's just as it came from a link. `mine` is the player's own village,
-// which is the one to keep while this shows.
+// which is the one to keep while this shows. The player is trying its song if that's just the last
+// one that they took home, unedited.
 pub type Showing {
   pub readonly village: Village,
   pub readonly is_shared: Bool,
   pub readonly mine: Village,
+  pub readonly is_trying_song: Bool,
 }
   claim @is_shared or @mine == @village
 
-pub fn Showing.own(village: Village) -> Showing {
+pub fn Showing.own(village: Village, is_trying_song: Bool) -> Showing {
   claim not result.is_shared and result.village == village
+  claim result.is_trying_song == is_trying_song
 
-  Showing { village, is_shared: false, mine: village }
+  Showing { village, is_shared: false, mine: village, is_trying_song }
 }
 
 pub fn Showing.shared(village: Village, over: Showing) -> Showing {
   claim result.is_shared and result.village == village and result.mine == over.mine
+  claim result.is_trying_song == over.is_trying_song
 
-  Showing { village, is_shared: true, mine: over.mine }
+  Showing { village, is_shared: true, mine: over.mine, is_trying_song: over.is_trying_song }
 }
 
 // The player's own village with the song of the shared one, if a shared song is showing.

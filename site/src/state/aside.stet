@@ -2,13 +2,14 @@
 import storage
 import ../rules/earlier { Earlier, is_handmade }
 import ../rules/village { Village }
+import ./plain_text
 
 // It isn't stored as JSON, where one damaged entry would make them all unreadable.
 live saved = storage.slot(
   "earlier",
   Text(""),
-  from_text: read_plain,
-  to_text: write_plain,
+  from_text: plain_text.decode,
+  to_text: plain_text.encode,
   shows_notice: false,
 )
 
@@ -32,6 +33,3 @@ pub fn retry() {
     @saved.change(_ => {})
   }
 }
-
-fn read_plain(text: Str) -> Text? { Text(text) }
-fn write_plain(text: Text) -> Text { text }

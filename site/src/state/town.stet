@@ -8,9 +8,21 @@ import ../rules/showing { Showing }
 import ../rules/strings { notes_of }
 import ../rules/village { Village }
 import ./aside
+import ./plain_text
 
 live saved =
   storage.slot("village", Text(""), shows_notice: false, on.outside_change: follow_other_tab())
+
+// This repeats the saved village while the player is only trying its song. If the two differ, as
+// when a write was refused or an older page made it, the song counts as the player's own.
+live tried = storage.slot(
+  "tried",
+  Text(""),
+  from_text: plain_text.decode,
+  to_text: plain_text.encode,
+  shows_notice: false,
+  on.outside_change: follow_tried_song(),
+)
 
 pub var showing = load()
 pub var history = undo.History<Showing>.new()
@@ -22,7 +34,7 @@ pub live can_take_song_home = @showing.with_song_taken_home() is not none
 // Takes what a tool, or an edit to the song, has made of the village that's showing.
 pub fn build(next: Village) {
   if @showing.is_shared and next != @showing.mine { aside.put(@showing.mine, none) }
-  change_to(next)
+  change_to(next, @showing.is_trying_song and not @showing.is_shared and next.song == @song)
   save()
 }
 
@@ -30,29 +42,31 @@ pub fn build(next: Village) {
 pub fn start_from(next: Village) {
   catch_up()
   if next != @showing.mine { aside.put(@showing.mine, copy next) }
-  change_to(next)
+  change_to(next, @showing.is_trying_song and next == @showing.mine)
   save()
 }
 
 // Takes the player's own village, with the song of the shared one that's showing.
 pub fn go_home(next: Village) {
-  // A song of their own is out of sight, and Undo wouldn't bring it back after a reload.
-  if not @showing.mine.song.bars.is_empty() and next != @showing.mine {
+  // A song of their own is out of sight, and Undo wouldn't bring it back after a reload. One that
+  // they were only trying is still in its link.
+  is_new_song = next.song != @showing.mine.song
+  if is_new_song and not @showing.is_trying_song and not @showing.mine.song.bars.is_empty() {
     aside.put(@showing.mine, none)
   }
 
   // This is a step even if the shared village has the same buildings, when `visit` records none.
   if next == @village { @history.record(@showing) }
-  change_to(next)
+  change_to(next, @showing.is_trying_song or is_new_song)
   save()
 }
 
-fn change_to(next: Village) {
+fn change_to(next: Village, is_trying_song: Bool) {
   // The village that it replaces, which may be a shared one, isn't marked too.
-  claim before Showing.own(marked) { marked == next }
+  claim before Showing.own(marked, is_trying) { marked == next and is_trying == is_trying_song }
 
   visit(next)
-  @showing = Showing.own(next)
+  @showing = Showing.own(next, is_trying_song)
 }
 
 // Shows a village without saving it over the player's own.
@@ -76,23 +90,41 @@ pub fn step_forward() {
 }
 
 // A tab that was frozen may have missed another's work, so this comes before anything that saves.
-pub fn catch_up() { @saved.read_again() }
+pub fn catch_up() {
+  @saved.read_again()
+  @tried.read_again()
+}
 
 fn load() -> Showing {
   claim postcard.spells(@saved.value, result.village) or result.village == preset(:saddle)
 
-  Showing.own(postcard.parse(@saved.value) else preset(:saddle))
+  kept = postcard.parse(@saved.value) else preset(:saddle)
+  Showing.own(kept, postcard.parse(@tried.value) == kept)
 }
 
 // The list goes first, since it may be waiting with the village that this writes over.
 fn save() {
   aside.retry()
-  store(postcard.write(@showing.mine))
+  text = postcard.write(@showing.mine)
+  store(text)
+  if not @saved.has_failed {
+    store_tried(if @showing.is_trying_song { text } else { "" })
+  }
 }
 
-// This is the only way to storage, so that app.stet can claim what goes there. Once a save has been
-// refused, the slot stops following other tabs, and `change` won't erase their work as `set` would.
+// This is the village's only way to storage, so that app.stet can claim what goes there. Once a
+// save has been refused, the slot stops following other tabs, and `change` won't erase their work
+// as `set` would.
 fn store(text: Text) { @saved.change(it => it = copy text) }
+
+fn store_tried(text: Text) {
+  if text != @tried.value or @tried.has_failed { @tried.set(text) }
+}
+
+// A tab whose village was refused goes on with that one, so this news isn't about its song.
+fn follow_tried_song() {
+  if not @saved.has_failed { follow_other_tab() }
+}
 
 // The history goes, or Undo would erase the other tab's work. A shared village stays in view.
 fn follow_other_tab() {
