@@ -1,5 +1,5 @@
 // Helpers that use the page as a person would.
-import test_tabs { BrowserTab, css, open_tab, wait }
+import test_tabs { BrowserTab, css, open_blank_tab, open_tab, wait }
 import ./rules/strings { Span }
 import ./rules/village { Hill }
 import ./sound/speaker { Speaker, Stroke, Touch }
@@ -60,6 +60,56 @@ pub fn open_six() -> BrowserTab {
 }
 
 pub const six = "The knoll, 2 houses, 1 note"
+pub const six_plots = "80000000000070000000000000000000000000000000000000000000000000"
+
+// These are the plots of Bellwether Knoll, and a link to it with a song of four bars.
+pub const bellwether = "00a0500030100010200020513000100000001200100010400060800010a000"
+pub const song_link = "/#knoll.4fa61i0020008860-{bellwether}"
+
+// The village of two houses is already stored as the player's own.
+pub fn open_over_six(address: Str, width: Int = 1280, height: Int = 800, pointer: Pointer = :mouse) -> BrowserTab {
+  tab = open_blank_tab()
+  tab.store(:local, "village", "\"knoll-{six_plots}\"")
+  if pointer == :finger { tab.add_touch_screen() }
+  if (width, height) != (1280, 800) { tab.resize(width, height) }
+  tab.visit(address)
+  tab
+}
+
+// The text of the village that a reload would show.
+pub fn kept(tab: BrowserTab) -> Text { (tab.stored(:local, "village") else "").replace("\"", "") }
+
+// The same for each earlier village.
+pub fn listed(tab: BrowserTab) -> List<Text> {
+  (tab.stored(:local, "earlier") else "").lines().map(line => Text(line))
+}
+
+pub fn is_still_six(tab: BrowserTab) -> Bool {
+  kept(tab) == "knoll-{six_plots}" and listed(tab).is_empty()
+}
+
+// In pixels, from the window's top left corner.
+pub data Spot { x: F64, y: F64 }
+pub type Pointer = mouse | finger
+
+pub fn middle_of(tab: BrowserTab, target: Str) -> Spot {
+  box = tab.bounding_box(target)
+  Spot { x: box.x + box.width / 2.0, y: box.y + box.height / 2.0 }
+}
+
+// Presses whatever is at that spot.
+pub fn press_at(tab: BrowserTab, spot: Spot, pointer: Pointer) {
+  page = tab.bounding_box(css("html"))
+  (x, y) = (spot.x - page.x, spot.y - page.y)
+  if pointer == :finger {
+    tab.finger_down(css("html"), x, y)
+    tab.finger_up()
+  } else {
+    tab.point_at(css("html"), x, y)
+    tab.pointer_down()
+    tab.pointer_up()
+  }
+}
 
 // Two cottages that stand three plots apart.
 pub const link = "/#slope-10000010" + "00".repeat(27)

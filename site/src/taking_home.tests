@@ -1,7 +1,8 @@
 import test_tabs { BrowserTab, css, open_tab, wait }
 import ./player {
-  Silence, bars, bowed_during, caption, choose, copied_link, earlier_villages, lengths, notice,
-  open_song, opening_lengths, pick_bar, pick_earlier, play, song_bars, use_at,
+  Silence, bars, bellwether, bowed_during, caption, choose, copied_link, earlier_villages, lengths,
+  notice, open_song, opening_lengths, pick_bar, pick_earlier, play, six_plots, song_bars, song_link,
+  use_at,
 }
 import ./sound/speaker { Speaker }
 
@@ -12,11 +13,8 @@ const take_home = "Take this song home"
 // The toast's buttons, from OK on, are part of its text.
 fn expect_notice(tab: BrowserTab, text: Str) { expect notice(tab).cut_text(" OK").0 == text }
 
-const bellwether = "00a0500030100010200020513000100000001200100010400060800010a000"
 const hollow = "00600040100050100045400010320040001020003000300030500050007000"
-const six_plots = "80000000000070000000000000000000000000000000000000000000000000"
 const score = "4fa61i0020008860"
-const song_link = "/#knoll.{score}-{bellwether}"
 
 const sent: List<Text> = [
   "Bar 1 15 10 6 C major 4 beats",

@@ -2,45 +2,29 @@
 import random
 import test_tabs { BrowserTab, open_tab }
 import ./player {
-  Silence, bars, choose, earlier_villages, lengths, opening_lengths, pick_bar, six, use_at,
+  Silence, bars, bellwether, choose, earlier_villages, kept, lengths, listed, open_over_six,
+  opening_lengths, pick_bar, six, six_plots, use_at,
 }
 import ./sound/speaker { Speaker }
 
 with test_tabs, Speaker = Silence {}
 
-const bellwether = "00a0500030100010200020513000100000001200100010400060800010a000"
-const six_plots = "80000000000070000000000000000000000000000000000000000000000000"
-
 // Its song is one bar of this length, for 4 beats.
-fn song_link(length: Int) -> Text { "/#knoll.4{length}00-{bellwether}" }
-
-// It's built by the keys, which need no Chromium.
-fn build_six() -> BrowserTab {
-  tab = open_tab("/")
-  choose(tab, "Start on a bare knoll")
-  for column in [0, 6] { use_at(tab, "House", column, 9) }
-  tab
-}
+fn link_to_song(length: Int) -> Text { "/#knoll.4{length}00-{bellwether}" }
 
 fn try_song(tab: BrowserTab, length: Int) {
-  tab.visit(song_link(length))
+  tab.visit(link_to_song(length))
   tab.click("Take this song home")
-}
-
-fn kept(tab: BrowserTab) -> Text { (tab.stored(:local, "village") else "").replace("\"", "") }
-
-fn listed(tab: BrowserTab) -> List<Text> {
-  (tab.stored(:local, "earlier") else "").lines().map(line => Text(line))
 }
 
 fn six_with(score: Str) -> Text { "knoll.{score}-{six_plots}" }
 
 test "nine songs, each tried in a new tab, push no village off the list" {
   set_time_limit(120s)
-  var tab = build_six()
+  var tab = open_over_six("/")
   choose(tab, "Start from Harp Hollow")
   for length in 1..=9 {
-    tab = open_tab(song_link(length))
+    tab = open_tab(link_to_song(length))
     tab.click("Take this song home")
   }
 
@@ -51,7 +35,7 @@ test "nine songs, each tried in a new tab, push no village off the list" {
 }
 
 test "a song that was only tried isn't set aside after a reload, but one that was edited is" {
-  tab = build_six()
+  tab = open_over_six("/")
   tab.click("Add a bar")
   try_song(tab, 1)
   tab.reload()
@@ -64,7 +48,7 @@ test "a song that was only tried isn't set aside after a reload, but one that wa
 }
 
 test "a song that was already the player's when they took it home stays theirs" {
-  tab = build_six()
+  tab = open_over_six("/")
   for label in ["Add a bar", "6 E4"] { tab.click(label) }
   try_song(tab, 6)
   expect listed(tab).is_empty()
@@ -73,7 +57,7 @@ test "a song that was already the player's when they took it home stays theirs" 
 }
 
 test "if the page can't tell that a song was only tried, it sets the song aside" {
-  tab = build_six()
+  tab = open_over_six("/")
   try_song(tab, 1)
   match each("lost", "damaged", "edited by an older page") {
     "lost" => tab.store(:local, "tried", none)
@@ -88,7 +72,7 @@ test "if the page can't tell that a song was only tried, it sets the song aside"
 }
 
 test "a tab that missed an edit sets the song aside, even if it was changed back" {
-  tab = build_six()
+  tab = open_over_six("/")
   try_song(tab, 1)
   tab.store(:local, "tried", "", is_heard: false)
   try_song(tab, 2)
@@ -96,7 +80,7 @@ test "a tab that missed an edit sets the song aside, even if it was changed back
 }
 
 test "songs that are tried while storage is full aren't set aside once there's room" {
-  tab = build_six()
+  tab = open_over_six("/")
   tab.set_storage_full(true)
   for length in 1..=2 { try_song(tab, length) }
   tab.set_storage_full(false)
@@ -116,7 +100,7 @@ fn switch_beats(tab: BrowserTab) {
 // There are only three songs, so that the one that's taken is often the one that's there.
 test "in any tab, trying a song sets aside the player's own work, and nothing else" {
   set_time_limit(240s)
-  var rng = random.new(each(0..3)), tabs: List<BrowserTab> = [build_six(), open_tab("/")]
+  var rng = random.new(each(0..3)), tabs: List<BrowserTab> = [open_over_six("/"), open_tab("/")]
   for label in ["Add a bar", "6 E4"] { tabs[0].click(label) }
   var is_own_work = true
   for turn in 0..30 {
