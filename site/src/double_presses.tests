@@ -1,9 +1,11 @@
 // The second half of a double click or tap, when the first has closed what lay over the village.
 import test_tabs { BrowserTab, css, wait }
 import ./player {
-  Pointer, Silence, Spot, click_cell, is_still_six, kept, lengths, middle_of, notices,
+  Pointer, Silence, Spot, click_cell, heard, is_still_six, kept, lengths, middle_of, notices,
   open_over_six, press_at, six, six_plots, song_link,
 }
+import ./rules/postcard
+import ./rules/sketch { sketch }
 import ./sound/speaker { Speaker }
 
 with test_tabs, Speaker = Silence {}
@@ -43,4 +45,77 @@ test "on a phone's side, a double tap on a notice's OK builds nothing" {
   wait(1s)
   press_twice(tab, "OK", :finger, each(100ms, 250ms))
   expect notices(tab).is_empty() and is_still_six(tab)
+}
+
+// The ways to close something that lies over the village.
+type Closing = menu_item | beside_menu | help_button | beside_help | notice_ok | notice_cross
+
+// Opens the thing, and returns the spot at which a press closes it.
+fn cover_village(tab: BrowserTab, closing: Closing) -> Spot {
+  if closing is :menu_item | :beside_menu { tab.click("Villages") }
+  if closing is :help_button | :beside_help { tab.click("Help") }
+  wait(1s)
+  target = match closing {
+    :beside_menu | :beside_help => return Spot { x: 100.0, y: 150.0 }
+    :menu_item => "Start on a bare knoll"
+    :help_button => "Back to the village"
+    :notice_ok => "OK"
+    :notice_cross => "Dismiss"
+  }
+
+  tab.hover(target)
+  middle_of(tab, target)
+}
+
+// Towers fill the whole sky, so House changes something wherever it's used.
+fn open_towers(pointer: Pointer) -> BrowserTab {
+  towers = sketch(List.filled_by(31, column => (column, 14)), hill: :knoll)
+  open_over_six("/#{postcard.write(towers)}", 899, 320, pointer)
+}
+
+test "whatever a press closes, the tool works at that spot only after half a second" {
+  set_time_limit(120s)
+  (closing, pointer) = (Closing.all[each(0..Closing.all.size)], each(Pointer.mouse, :finger))
+  tab = open_towers(pointer)
+  spot = cover_village(tab, closing)
+  press_at(tab, spot, pointer)
+  expect is_still_six(tab) or closing == :menu_item
+  mine = kept(tab)
+
+  // No hand is quite steady.
+  for (gap, slip) in [(50ms, 0.0), (200ms, 3.0), (240ms, -12.0)] {
+    wait(gap)
+    press_at(tab, Spot { ..spot, x: spot.x + slip }, pointer)
+    expect kept(tab) == mine
+  }
+
+  wait(20ms)
+  press_at(tab, spot, pointer)
+  expect kept(tab) != mine
+}
+
+test "a quick press at another spot uses the tool, and so does the next one there" {
+  set_time_limit(120s)
+  pointer = each(Pointer.mouse, :finger)
+  tab = open_towers(pointer)
+  spot = cover_village(tab, :beside_menu)
+  press_at(tab, spot, pointer)
+  for drop in [30.0, 45.0] {
+    before = kept(tab)
+    press_at(tab, Spot { ..spot, y: spot.y - drop }, pointer)
+    expect kept(tab) != before
+  }
+}
+
+test "the second press doesn't strum either" {
+  tab = open_over_six("/")
+  tab.click("Calm")
+  tab.click("Strum")
+  spot = middle_of(tab, css(".wire"))
+  tab.click("Villages")
+  for _ in 0..2 { press_at(tab, spot, :mouse) }
+  expect heard(:plucked).is_empty()
+  wait(510ms)
+  press_at(tab, spot, :mouse)
+  expect heard(:plucked) == [6]
 }
