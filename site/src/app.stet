@@ -14,6 +14,7 @@ import ./rules/song { Edit, Song, is_whole }
 import ./rules/strings { is_real_note }
 import ./rules/tools { Tool }
 import ./rules/village { Cell, Hill, Village }
+import ./scene/slips
 import ./scene/stage { Stage }
 import ./scene/surface
 import ./sound/speaker { Speaker }
@@ -167,6 +168,8 @@ view Page() {
     class.twilight={evening.time is :dusk | :night}
     class.starry={evening.time.is_dark()}
     on.keydown={press_key(event)}
+    on.pointerdown={slips.hear_press(event)}
+    on.pointerup={slips.hear_press(event)}
   >
     <Masthead/>
     <Stage/>

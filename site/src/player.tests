@@ -99,13 +99,14 @@ pub fn middle_of(tab: BrowserTab, target: Str) -> Spot {
 
 // Presses whatever is at that spot.
 pub fn press_at(tab: BrowserTab, spot: Spot, pointer: Pointer) {
-  page = tab.bounding_box(css("html"))
-  (x, y) = (spot.x - page.x, spot.y - page.y)
+  top = css(if tab.is_visible(css("dialog")) { "dialog" } else { "html" })
+  box = tab.bounding_box(top)
+  (x, y) = (spot.x - box.x, spot.y - box.y)
   if pointer == :finger {
-    tab.finger_down(css("html"), x, y)
+    tab.finger_down(top, x, y)
     tab.finger_up()
   } else {
-    tab.point_at(css("html"), x, y)
+    tab.point_at(top, x, y)
     tab.pointer_down()
     tab.pointer_up()
   }

@@ -8,7 +8,25 @@ const longest_silence = 2000.0
 // A finger that's on its way to stop a scroll may land just after it has ended.
 const afterglide = 300.0
 
+// The halves of a double press come within this time, and within this many pixels.
+const double_press_time = 500.0
+const double_press_reach = 24.0
+
 var at_rest_from = 0.0
+var last_press_elsewhere: PointerEvent? = none
+
+// The page hands over each press as it begins, and again as it ends, since either may close a thing.
+pub fn hear_press(event: PointerEvent) {
+  target = browser.event_of(event.handle)?.target?.as<Element>()
+  if target?.id != "village" { @last_press_elsewhere = event }
+}
+
+// If something else was just pressed at this spot, it lay over the village and has closed.
+pub fn is_second_half(press: PointerEvent) -> Bool {
+  first = @last_press_elsewhere else return false
+  press.time_stamp - first.time_stamp <= double_press_time
+    and (press.client_x - first.client_x).hypot(press.client_y - first.client_y) <= double_press_reach
+}
 
 // Ask this as the pointer lifts, by when the page has heard of any scroll that it stopped.
 pub fn may_have_stopped_scroll(press: PointerEvent) -> Bool {

@@ -39,7 +39,7 @@ fn point_of(event: PointerEvent) -> Point {
 }
 
 fn press(event: PointerEvent) {
-  if event.button != 0 { return }
+  if event.button != 0 or slips.is_second_half(event) { return }
   @pressed = event
   _ = @last_points.swap_remove(event.id)
   if hand.tool == :strum { ringing.strum(touched(town.notes, point_of(event))) }
