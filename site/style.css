@@ -7,6 +7,8 @@
 
 :root {
   color-scheme: dark;
+  /* A scroll bar that came only with the picked bar's controls would move the bars sideways. */
+  overflow-y: scroll;
   --cream: #f8ecd4;
   --gold: #ffd27a;
   --gutter: clamp(12px, 2vw, 24px);

@@ -3,6 +3,7 @@ import widgets/tooltips { Tooltips }
 import ./panels/masthead { Masthead }
 import ./panels/programme { Programme }
 import ./panels/song_sheet { SongSheet }
+import ./panels/steadying { Scrolling, Steadier }
 import ./panels/string_list { StringList }
 import ./panels/toolbar { Toolbar }
 import ./panels/village_menu { VillageMenu }
@@ -28,7 +29,7 @@ import ./state/sharing
 import ./state/town
 import ./state/writing
 
-with Speaker = Synth {}
+with Speaker = Synth {}, Steadier = Scrolling {}
 
 // Every note that's sent to the speaker is a note that the village has at that moment.
 claim before Speaker.sound(note, _, _) { is_real_note(town.showing.village, note) }
@@ -167,6 +168,7 @@ view Page() {
     class="dark"
     class.twilight={evening.time is :dusk | :night}
     class.starry={evening.time.is_dark()}
+    style.padding-bottom="{steadying.room_below}px"
     on.keydown={press_key(event)}
     on.pointerdown={slips.hear_press(event)}
     on.pointerup={slips.hear_press(event)}

@@ -1,7 +1,10 @@
 // Compares what the page shows and keeps with a plain list of the villages that it has shown.
 import random
 import test_tabs { BrowserTab, css, open_blank_tab, open_tab, wait }
-import ./player { Silence, choose, earlier_villages, lengths, notice, pick_bar, pick_earlier }
+import ./panels/steadying { Steadier }
+import ./player {
+  Silence, Unmeasured, choose, earlier_villages, lengths, notice, pick_bar, pick_earlier,
+}
 import ./rules/postcard
 import ./rules/presets { preset, village_name }
 import ./rules/sketch { crowded, four_bars, sketch }
@@ -11,7 +14,7 @@ import ./rules/tools { Tool }
 import ./rules/village { Cell, Hill, Village }
 import ./sound/speaker { Speaker }
 
-with test_tabs, Speaker = Silence {}
+with test_tabs, Speaker = Silence {}, Steadier = Unmeasured {}
 
 type Cells = List<Cell> where it.size <= 8
 

@@ -1,5 +1,6 @@
 // Helpers that use the page as a person would.
 import test_tabs { BrowserTab, css, open_blank_tab, open_tab, wait }
+import ./panels/steadying { Steadier }
 import ./rules/strings { Span }
 import ./rules/village { Hill }
 import ./sound/speaker { Speaker, Stroke, Touch }
@@ -67,7 +68,12 @@ pub const bellwether = "00a05000301000102000205130001000000012001000104000608000
 pub const song_link = "/#knoll.4fa61i0020008860-{bellwether}"
 
 // The village of two houses is already stored as the player's own.
-pub fn open_over_six(address: Str, width: Int = 1280, height: Int = 800, pointer: Pointer = :mouse) -> BrowserTab {
+pub fn open_over_six(
+  address: Str,
+  width: Int = 1280,
+  height: Int = 800,
+  pointer: Pointer = :mouse,
+) -> BrowserTab {
   tab = open_blank_tab()
   tab.store(:local, "village", "\"knoll-{six_plots}\"")
   if pointer == :finger { tab.add_touch_screen() }
@@ -183,6 +189,13 @@ pub Silence is Speaker {
   fn pluck(self, _notes: [Span]) {}
   fn bow(self, _notes: [Span], _time: Duration, _stroke: Stroke) {}
   fn whoosh(self, _time: Duration, _strength: F64) {}
+}
+
+// With this, picking or moving a bar measures nothing, and so needs no Chromium.
+pub data Unmeasured {}
+
+pub Unmeasured is Steadier {
+  fn hold(self, _id: Str) {}
 }
 
 // The lengths that have been sounded in one way so far.

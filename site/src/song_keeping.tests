@@ -1,11 +1,12 @@
 import test_tabs { css, open_tab, wait }
+import ./panels/steadying { Steadier }
 import ./player {
-  Silence, bars, choose, copied_link, earlier_villages, lengths, notice, open_song, opening_lengths,
-  pick_bar, pick_earlier, six, song_bars, use_at,
+  Silence, Unmeasured, bars, choose, copied_link, earlier_villages, lengths, notice, open_song,
+  opening_lengths, pick_bar, pick_earlier, six, song_bars, use_at,
 }
 import ./sound/speaker { Speaker }
 
-with test_tabs, Speaker = Silence {}
+with test_tabs, Speaker = Silence {}, Steadier = Unmeasured {}
 
 test "the longest song reaches a reload, a second tab and a friend, unless its link is cut" {
   set_time_limit(120s)

@@ -1,11 +1,12 @@
 import test_tabs { css, wait }
+import ./panels/steadying { Steadier }
 import ./player {
-  Silence, bars, bowed_during, caption, heard, open_calm, open_song, pick_bar, play, song_bars,
-  take_down, use_at,
+  Silence, Unmeasured, bars, bowed_during, caption, heard, open_calm, open_song, pick_bar, play,
+  song_bars, take_down, use_at,
 }
 import ./sound/speaker { Speaker }
 
-with test_tabs, Speaker = Silence {}
+with test_tabs, Speaker = Silence {}, Steadier = Unmeasured {}
 
 test "the residents bow the song once, and then their usual seven bars" {
   tab = open_song()

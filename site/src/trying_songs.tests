@@ -1,13 +1,14 @@
 // Taking one song home after another.
 import random
 import test_tabs { BrowserTab, open_tab }
+import ./panels/steadying { Steadier }
 import ./player {
-  Silence, bars, bellwether, choose, earlier_villages, kept, lengths, listed, open_over_six,
-  opening_lengths, pick_bar, six, six_plots, use_at,
+  Silence, Unmeasured, bars, bellwether, choose, earlier_villages, kept, lengths, listed,
+  open_over_six, opening_lengths, pick_bar, six, six_plots, use_at,
 }
 import ./sound/speaker { Speaker }
 
-with test_tabs, Speaker = Silence {}
+with test_tabs, Speaker = Silence {}, Steadier = Unmeasured {}
 
 // Its song is one bar of this length, for 4 beats.
 fn link_to_song(length: Int) -> Text { "/#knoll.4{length}00-{bellwether}" }

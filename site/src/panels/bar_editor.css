@@ -9,7 +9,8 @@
   outline: none;
 }
 
-h3 { margin: 0; font: 600 1.1rem var(--font-heading) }
+/* A longer number mustn't push the arrows onto another line as they move their bar. */
+h3 { min-width: 3.5em; margin: 0; font: 600 1.1rem var(--font-heading) }
 p { margin: 0 }
 button { min-height: 40px }
 .lengths, .moves { display: flex; flex-wrap: wrap; gap: 6px }

@@ -1,11 +1,12 @@
 // The controls for the bar that's picked.
 import icons { Icon }
 import ../rules/harmony { note_name }
-import ../rules/song { Bar, beat_choices }
+import ../rules/song { Bar, Edit, beat_choices }
 import ../rules/strings { Length }
 import ../scene/harp { hue }
 import ../state/town
 import ../state/writing
+import ./steadying { Steadier }
 
 pub view BarEditor(place: Size, bar: Bar) {
   // A length that the village has lost is still listed, so that it can be taken out.
@@ -34,13 +35,18 @@ pub view BarEditor(place: Size, bar: Bar) {
     </div>
     // A button that was really disabled would drop the focus as its bar reached an end.
     <div class="moves">
-      <button aria-disabled={place == 0} on.click={writing.make(:move_earlier(place))}>
+      <button
+        id="earlier"
+        aria-disabled={place == 0}
+        on.click={move("earlier", :move_earlier(place))}
+      >
         <Icon name={icons.arrow_left}/>
         "Earlier"
       </button>
       <button
+        id="later"
         aria-disabled={place == town.song.bars.size - 1}
-        on.click={writing.make(:move_later(place))}
+        on.click={move("later", :move_later(place))}
       >
         "Later"
         <Icon name={icons.arrow_right}/>
@@ -48,6 +54,11 @@ pub view BarEditor(place: Size, bar: Bar) {
       <button on.click={writing.make(:delete(place))}><Icon name={icons.trash}/>"Delete"</button>
     </div>
   </div>
+}
+
+fn move(button_id: Str, change: Edit) {
+  Steadier.hold(button_id)
+  writing.make(change)
 }
 
 view LengthToggle(place: Size, bar: Bar, length: Length) {

@@ -10,6 +10,7 @@ import ../state/evening
 import ../state/town
 import ../state/writing
 import ./bar_editor { BarEditor }
+import ./steadying { Steadier }
 
 pub view SongSheet() {
   live offers = named_chords(town.notes)
@@ -38,7 +39,7 @@ pub view SongSheet() {
       <button on.click={writing.make(:append(Bar {}))}><Icon name={icons.plus}/>"Add a bar"</button>
       for chord in @offers key chord.name() { <Offer chord={chord}/> }
     </div>
-    <div class="bars">
+    <div class="bars" style.padding-top="{steadying.room_above}px">
       for place, bar in town.song.bars key place { <BarButton place={place} bar={bar}/> }
       if writing.picked is some(place) and town.song.bars.get(place) is some(bar) {
         <div class="editing" style.--place="{place}"><BarEditor place={place} bar={bar}/></div>
@@ -65,7 +66,10 @@ view BarButton(place: Size, bar: Bar) {
     style.--place="{place}"
     aria-pressed={writing.picked == place}
     aria-current={evening.time == :song(place)}
-    on.click={writing.pick(place)}
+    on.click={
+      Steadier.hold("bar-{place}")
+      writing.pick(place)
+    }
     on.keydown={move_focus(place, event)}
   >
     <small class="place"><span class="sr-only">"Bar "</span> "{place + 1}"</small>

@@ -15,7 +15,8 @@ const double_press_reach = 24.0
 var at_rest_from = 0.0
 var last_press_elsewhere: PointerEvent? = none
 
-// The page hands over each press as it begins, and again as it ends, since either may close a thing.
+// The page hands over each press as it begins, and again as it ends, since either may close a
+// thing.
 pub fn hear_press(event: PointerEvent) {
   target = browser.event_of(event.handle)?.target?.as<Element>()
   if target?.id != "village" { @last_press_elsewhere = event }
@@ -25,7 +26,8 @@ pub fn hear_press(event: PointerEvent) {
 pub fn is_second_half(press: PointerEvent) -> Bool {
   first = @last_press_elsewhere else return false
   press.time_stamp - first.time_stamp <= double_press_time
-    and (press.client_x - first.client_x).hypot(press.client_y - first.client_y) <= double_press_reach
+    and (press.client_x - first.client_x).hypot(press.client_y - first.client_y)
+      <= double_press_reach
 }
 
 // Ask this as the pointer lifts, by when the page has heard of any scroll that it stopped.
