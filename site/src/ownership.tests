@@ -3,7 +3,7 @@ import random
 import test_tabs { BrowserTab, css, open_blank_tab, open_tab, wait }
 import ./panels/steadying { Steadier }
 import ./player {
-  Silence, Unmeasured, choose, earlier_villages, lengths, notice, pick_bar, pick_earlier,
+  Silence, Unmeasured, choose, earlier_villages, lengths, notice, notices, pick_bar, pick_earlier,
 }
 import ./rules/postcard
 import ./rules/presets { preset, village_name }
@@ -296,9 +296,14 @@ fn compare(steps: [Step], listed: Int = 0, is_frozen: Bool = false) {
     expect after.earlier == model.earlier
     expect tab.is_disabled("Undo") == (model.at == 0)
     expect tab.is_disabled("Redo") == (model.at == model.trail.size - 1)
-    if step is :open_link(_) {
-      expect notice(tab).contains("shared village") == model.is_shared()
+
+    // However it came to be showing, the village that's kept is never called a shared one.
+    is_own = model.shown() == after.kept
+    if is_own {
+      expect not notices(tab).any(text => text.contains("shared village"))
     }
+
+    if step is :open_link(_) { expect notice(tab).contains("shared village") != is_own }
   }
 }
 
@@ -362,6 +367,10 @@ test "starting from the village that a link is showing makes it the player's own
 
 test "a link to the player's own village, while it's showing, leaves it their own" {
   compare([:start_from(:slope), :open_link(:menu(:slope)), :undo, :redo, :reload])
+}
+
+test "a link to the player's own village isn't called shared, even when it follows one that is" {
+  compare([:open_link(:menu(:slope)), :open_link(:kept), :undo, :redo])
 }
 
 test "a shared village stays a shared one when another tab keeps the same village" {
