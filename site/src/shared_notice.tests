@@ -1,4 +1,4 @@
-import test_tabs { BrowserTab, wait }
+import test_tabs { BrowserTab, open_tab, wait }
 import ./player { Silence, choose, notices, open_over_six, song_link, use_at }
 import ./sound/speaker { Speaker }
 
@@ -35,9 +35,14 @@ test "the notice goes with an edit, Undo or a choice in the menu" {
   expect words(tab).is_empty()
 }
 
-test "the notice stays for its ten seconds while the player only listens" {
+test "the notice stays for its ten seconds while the shared village does" {
   tab = open_link()
-  if each(true, false) { tab.click("Play the song") } else { use_at(tab, "Strum", 15, 11) }
+  match each("play", "strum", "build elsewhere") {
+    "play" => tab.click("Play the song")
+    "strum" => use_at(tab, "Strum", 15, 11)
+    else => use_at(open_tab("/"), "House", 14, 9)
+  }
+
   wait(8.9s)
   expect words(tab) == [shared]
   wait(0.2s)
