@@ -147,17 +147,11 @@ claim before town.change_to(next, _) {
 // as soon as it changes, so a song that they wrote or edited is never one that they're trying.
 claim before town.change_to(next, is_trying_song) {
   if is_trying_song {
-    if next.song == town.showing.mine.song {
-      town.showing.is_trying_song
-    } else {
-      Showing.with_song_taken_home returned _ and next.song == town.showing.village.song
-    }
+    (town.showing.is_trying_song and next.song == town.showing.mine.song)
+      or any Showing.with_song_taken_home(before) returned home {
+        home == next and next.song != before.mine.song
+      }
   }
-}
-
-// Taking a song home never sets aside one that they were only trying.
-claim before aside.put(_, _) {
-  if Showing.with_song_taken_home returned _ { not town.showing.is_trying_song }
 }
 
 // A copied link holds the village that's showing.

@@ -105,10 +105,9 @@ fn load() -> Showing {
 // The list goes first, since it may be waiting with the village that this writes over.
 fn save() {
   aside.retry()
-  text = postcard.write(@showing.mine)
-  store(text)
+  store(postcard.write(@showing.mine))
   if not @saved.has_failed {
-    store_tried(if @showing.is_trying_song { text } else { "" })
+    store_tried(if @showing.is_trying_song { postcard.write(@showing.mine) } else { "" })
   }
 }
 
