@@ -10,8 +10,9 @@ import unittest
 sys.dont_write_bytecode = True
 from support import chromium
 from support.player import SLOPE
-from support.visitor import SIX, Visitor
+from support.visitor import Visitor
 
+SIX = "knoll-80000000000070" + "00" * 24
 LINK = "knoll.4fa61i0020008860-00a0500030100010200020513000100000001200100010400060800010a000"
 
 # Every plot has its roof at height 9, so a tool does the same wherever the picture stops.
@@ -40,7 +41,7 @@ class Scrolling(unittest.TestCase):
     def stop(self, prepare=lambda _: None, link=LINK, mine=SIX, *, after, **gesture):
         """Returns a visitor who has just stopped a scroll. A busy machine may need a few tries."""
         for attempt in range(1, 9):
-            visitor = Visitor(self.browser, 390, 800, link, mine)
+            visitor = Visitor(self.browser, link, mine)
             prepare(visitor)
             if visitor.stop_glide(after=after / attempt, **gesture):
                 return visitor
@@ -73,7 +74,7 @@ class Scrolling(unittest.TestCase):
 
     def check(self, view, tool, link, mine, **timing):
         def prepare(visitor):
-            visitor.run(f"{visitor.find(tool)}.click()")
+            visitor.click(tool)
             if view == "zoomed":
                 zoom_in(visitor)
 

@@ -1,8 +1,6 @@
-"""Uses the page with a mouse or a finger, in real time and at points of the window."""
+"""Uses the page with a finger on an upright phone, in real time and at points of the window."""
 import json
 import time
-
-SIX = "knoll-80000000000070" + "00" * 24
 
 # Notes when each of these events last happened.
 WATCH = """
@@ -18,22 +16,22 @@ WATCH = """
 class Visitor:
     """Has a village of their own in a new browser, and has opened a link, if there is one."""
 
-    def __init__(self, browser, width, height, link="", mine=SIX, has_finger=True):
-        self.browser, self.has_finger = browser, has_finger
+    def __init__(self, browser, link, mine):
+        self.browser = browser
         self.profile = browser.call("Target.createBrowserContext")
         target = browser.call("Target.createTarget", url="about:blank", **self.profile)
         self.session = browser.call("Target.attachToTarget", flatten=True, **target)["sessionId"]
         self.call("Runtime.enable")
-        size = {"width": width, "height": height, "deviceScaleFactor": 1, "mobile": has_finger}
+        size = {"width": 390, "height": 800, "deviceScaleFactor": 1, "mobile": True}
         self.call("Emulation.setDeviceMetricsOverride", **size)
-        self.call("Emulation.setTouchEmulationEnabled", enabled=has_finger)
+        self.call("Emulation.setTouchEmulationEnabled", enabled=True)
         self.call("Page.navigate", url=f"{browser.site}icon.svg")
         self.run(f"localStorage.village = JSON.stringify('{mine}')")
         self.call("Page.navigate", url=f"{browser.site}#{link}")
         self.until("document.getElementById('village') && !location.hash")
 
         # The wind would only slow the page, and a notice takes a moment to slide in.
-        self.run(f"{self.find('Calm')}.click()")
+        self.click("Calm")
         time.sleep(0.5)
 
     def call(self, method, **params):
@@ -52,45 +50,33 @@ class Visitor:
                 raise TimeoutError(condition)
             time.sleep(0.01)
 
-    def find(self, label):
-        """Gives the code for the button that has this text or label."""
-        names = "[it.textContent.trim(), it.ariaLabel]"
+    def click(self, label):
+        """Presses a button by code, which scrolls nothing."""
         buttons = "[...document.querySelectorAll('button')]"
-        return f"{buttons}.find(it => {names}.includes({json.dumps(label)}))"
+        self.run(f"{buttons}.find(it => it.textContent.trim() == {json.dumps(label)}).click()")
 
-    def middle(self, label):
-        box = self.run(f"{self.find(label)}.getBoundingClientRect().toJSON()")
-        return box["x"] + box["width"] / 2, box["y"] + box["height"] / 2
-
-    def send(self, phase, point, at, count=1):
+    def touch(self, kind, points, at):
         """Sends an event when it's due. It carries that time, however busy the machine is."""
         time.sleep(max(0, at - time.time()))
-        x, y = point
-        if self.has_finger:
-            kind = {"down": "touchStart", "move": "touchMove", "up": "touchEnd"}[phase]
-            points = [] if phase == "up" else [{"x": x, "y": y}]
-            self.call("Input.dispatchTouchEvent", type=kind, touchPoints=points, timestamp=at)
-        else:
-            kind = {"down": "mousePressed", "move": "mouseMoved", "up": "mouseReleased"}[phase]
-            button = {"button": "left", "clickCount": count}
-            self.call("Input.dispatchMouseEvent", type=kind, x=x, y=y, timestamp=at, **button)
+        points = [{"x": x, "y": y} for x, y in points]
+        self.call("Input.dispatchTouchEvent", type=kind, touchPoints=points, timestamp=at)
 
-    def press(self, *points, gap=0, hold=0.03):
-        """Presses each point in turn, with `gap` seconds from one press to the next."""
-        start = time.time()
-        for place, point in enumerate(points):
-            count = place + 1 if point == points[0] and gap < 0.5 else 1
-            self.send("down", point, start + place * gap, count)
-            self.send("up", point, start + place * gap + hold, count)
+    def press(self, point, hold=0.03):
+        began = time.time()
+        self.touch("touchStart", [point], began)
+        self.touch("touchEnd", [], began + hold)
+
+        # The second frame comes after the page has dealt with the touch, and with any click.
         time.sleep(0.2)
+        self.run("new Promise(done => requestAnimationFrame(() => requestAnimationFrame(done)))")
 
     def flick(self, start, end):
         began = time.time()
-        self.send("down", start, began)
+        self.touch("touchStart", [start], began)
         for step in range(1, 6):
             point = [a + (b - a) * step / 5 for a, b in zip(start, end)]
-            self.send("move", point, began + step * 0.02)
-        self.send("up", end, began + 0.1)
+            self.touch("touchMove", [point], began + step * 0.02)
+        self.touch("touchEnd", [], began + 0.1)
 
     def stop_glide(self, start, end, point, after, hold=0.03):
         """Flicks, and then touches a point. Says whether that touch was in time to stop the scroll."""
