@@ -1,5 +1,8 @@
 # Reviews
 
+Bugs 1 to 3 below have since been fixed. So have the first two things for the owner to decide, which
+are that trying songs emptied Earlier villages, and that the song's controls moved under the finger.
+
 ## 2027-01-08, of 8f59486
 
 I drove the built page in Chromium with mouse, key and touch input, at sizes from 320 × 568 to

@@ -25,8 +25,9 @@ pub view Help(on.close) {
     </Lesson>
     <Lesson title="A shared song">
       "Take it home to hear it on your own strings. "
-      "If your village has a song that you wrote or edited, you’ll find that one under Earlier villages. "
-      "The last song that you took home, if it’s unedited, is just replaced. Its link still has it, and so does Undo."
+      "If your village has a different song of your own, you’ll find that one under Earlier villages. "
+      "But the last song that you took home is just replaced, unless you’ve edited it or it was already yours. "
+      "Its link still has it, and so does Undo."
     </Lesson>
     <Lesson title="Keys">
       "Tab to the village, aim with the arrows, and press Enter. "
