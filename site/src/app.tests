@@ -1,5 +1,5 @@
 import test_tabs { BrowserTab, css, open_tab, wait }
-import ./player { caption, lengths, opening_lengths }
+import ./tests/helpers/player { caption, lengths, opening_lengths }
 
 with test_tabs
 

@@ -1,18 +1,18 @@
 // Compares what the page shows and keeps with a plain list of the villages that it has shown.
 import random
 import test_tabs { BrowserTab, css, open_blank_tab, open_tab, wait }
-import ./panels/steadying { Steadier }
-import ./player {
+import ../panels/steadying { Steadier }
+import ./helpers/player {
   Silence, Unmeasured, choose, earlier_villages, lengths, notice, notices, pick_bar, pick_earlier,
 }
-import ./rules/postcard
-import ./rules/presets { preset, village_name }
-import ./rules/sketch { crowded, four_bars, sketch }
-import ./rules/song { Bar, Song }
-import ./rules/strings { notes_of }
-import ./rules/tools { Tool }
-import ./rules/village { Cell, Hill, Village }
-import ./sound/speaker { Speaker }
+import ../rules/postcard
+import ../rules/presets { preset, village_name }
+import ../rules/sketch { crowded, four_bars, sketch }
+import ../rules/song { Bar, Song }
+import ../rules/strings { notes_of }
+import ../rules/tools { Tool }
+import ../rules/village { Cell, Hill, Village }
+import ../sound/speaker { Speaker }
 
 with test_tabs, Speaker = Silence {}, Steadier = Unmeasured {}
 

@@ -1,9 +1,9 @@
 // Helpers that use the page as a person would.
 import test_tabs { BrowserTab, css, open_blank_tab, open_tab, wait }
-import ./panels/steadying { Steadier }
-import ./rules/strings { Span }
-import ./rules/village { Hill }
-import ./sound/speaker { Speaker, Stroke, Touch }
+import ../../panels/steadying { Steadier }
+import ../../rules/strings { Span }
+import ../../rules/village { Hill }
+import ../../sound/speaker { Speaker, Stroke, Touch }
 
 // With no wind, nothing sounds but what the test plays.
 pub fn open_calm() -> BrowserTab {

@@ -1,11 +1,11 @@
 import test_tabs { BrowserTab, css, open_blank_tab, open_tab }
-import ./player {
+import ./helpers/player {
   Silence, build_on, choose, earlier_villages, lengths, open_six, pick_earlier, six,
 }
-import ./rules/postcard
-import ./rules/sketch { sketch }
-import ./rules/strings { notes_of }
-import ./sound/speaker { Speaker }
+import ../rules/postcard
+import ../rules/sketch { sketch }
+import ../rules/strings { notes_of }
+import ../sound/speaker { Speaker }
 
 with test_tabs, Speaker = Silence {}
 

@@ -1,12 +1,12 @@
 // The second half of a double click or tap, when the first has closed what lay over the village.
 import test_tabs { BrowserTab, css, wait }
-import ./player {
+import ./helpers/player {
   Pointer, Silence, Spot, click_cell, heard, is_still_six, kept, lengths, middle_of, notices,
   open_over_six, press_at, six, six_plots, song_link,
 }
-import ./rules/postcard
-import ./rules/sketch { sketch }
-import ./sound/speaker { Speaker }
+import ../rules/postcard
+import ../rules/sketch { sketch }
+import ../sound/speaker { Speaker }
 
 with test_tabs, Speaker = Silence {}
 

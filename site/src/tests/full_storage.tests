@@ -1,8 +1,8 @@
 import test_tabs { css, open_tab, wait }
-import ./player {
+import ./helpers/player {
   Silence, choose, click_cell, earlier_villages, lengths, notice, notices, open_six, six,
 }
-import ./sound/speaker { Speaker }
+import ../sound/speaker { Speaker }
 
 with test_tabs, Speaker = Silence {}
 

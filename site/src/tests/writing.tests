@@ -1,9 +1,9 @@
 import test_tabs { css, open_tab }
-import ./player {
+import ./helpers/player {
   Silence, bars, choose, lengths, notice, notices, open_calm, open_song, opening_lengths, pick_bar,
   song_bars, take_down,
 }
-import ./sound/speaker { Speaker }
+import ../sound/speaker { Speaker }
 
 with test_tabs, Speaker = Silence {}
 

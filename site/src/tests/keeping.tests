@@ -1,9 +1,9 @@
 import test_tabs { BrowserTab, css, open_blank_tab, open_tab, wait }
-import ./player {
+import ./helpers/player {
   Silence, caption, choose, click_cell, earlier_villages, six, lengths, link, notice, open_six,
   opening_lengths,
 }
-import ./sound/speaker { Speaker }
+import ../sound/speaker { Speaker }
 
 with test_tabs, Speaker = Silence {}
 

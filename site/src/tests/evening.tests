@@ -1,12 +1,12 @@
 import test_tabs { css, open_tab, wait }
-import ./player { Silence, caption, choose, click_cell, heard, lengths, link, open_calm }
-import ./rules/chords { concert_in }
-import ./rules/postcard
-import ./rules/presets { preset }
-import ./rules/sketch { sketch }
-import ./rules/tools { Tool }
-import ./rules/village { Cell }
-import ./sound/speaker { Speaker }
+import ./helpers/player { Silence, caption, choose, click_cell, heard, lengths, link, open_calm }
+import ../rules/chords { concert_in }
+import ../rules/postcard
+import ../rules/presets { preset }
+import ../rules/sketch { sketch }
+import ../rules/tools { Tool }
+import ../rules/village { Cell }
+import ../sound/speaker { Speaker }
 
 with test_tabs, Speaker = Silence {}
 

@@ -1,9 +1,9 @@
 import random
 import test_tabs { css, open_tab, wait }
-import ./player { Silence, aim, caption, click_cell, heard, open_calm }
-import ./rules/presets { preset }
-import ./rules/strings { notes_of }
-import ./sound/speaker { Speaker }
+import ./helpers/player { Silence, aim, caption, click_cell, heard, open_calm }
+import ../rules/presets { preset }
+import ../rules/strings { notes_of }
+import ../sound/speaker { Speaker }
 
 with test_tabs, Speaker = Silence {}
 

@@ -1,12 +1,12 @@
 // Taking one song home after another.
 import random
 import test_tabs { BrowserTab, open_tab }
-import ./panels/steadying { Steadier }
-import ./player {
+import ../panels/steadying { Steadier }
+import ./helpers/player {
   Silence, Unmeasured, bars, bellwether, choose, earlier_villages, kept, lengths, listed,
   open_over_six, opening_lengths, pick_bar, six, six_plots, use_at,
 }
-import ./sound/speaker { Speaker }
+import ../sound/speaker { Speaker }
 
 with test_tabs, Speaker = Silence {}, Steadier = Unmeasured {}
 

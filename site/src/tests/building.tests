@@ -1,11 +1,11 @@
 import test_tabs { css, open_tab, wait }
-import ./player {
+import ./helpers/player {
   aim, caption, click_cell, earlier_villages, lengths, link, notices, open_six, opening_lengths,
 }
-import ./rules/postcard
-import ./rules/sketch { sketch }
-import ./rules/tools { Tool }
-import ./rules/village { Cell, Hill }
+import ../rules/postcard
+import ../rules/sketch { sketch }
+import ../rules/tools { Tool }
+import ../rules/village { Cell, Hill }
 
 with test_tabs
 

@@ -1,10 +1,10 @@
 import test_tabs { BrowserTab, css, open_tab, wait }
-import ./player {
+import ./helpers/player {
   Silence, bars, bellwether, bowed_during, caption, choose, copied_link, earlier_villages, lengths,
   notice, open_song, opening_lengths, pick_bar, pick_earlier, play, six_plots, song_bars, song_link,
   use_at,
 }
-import ./sound/speaker { Speaker }
+import ../sound/speaker { Speaker }
 
 with test_tabs, Speaker = Silence {}
 

@@ -1,10 +1,10 @@
 // The song's controls stay under the finger that pressed them.
 import random
 import test_tabs { BrowserTab, css, wait }
-import ./player {
+import ./helpers/player {
   Pointer, Silence, Spot, bars, bellwether, is_still_six, middle_of, open_over_six, press_at,
 }
-import ./sound/speaker { Speaker }
+import ../sound/speaker { Speaker }
 
 with test_tabs, Speaker = Silence {}
 

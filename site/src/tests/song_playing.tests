@@ -1,10 +1,10 @@
 import test_tabs { css, wait }
-import ./panels/steadying { Steadier }
-import ./player {
+import ../panels/steadying { Steadier }
+import ./helpers/player {
   Silence, Unmeasured, bars, bowed_during, caption, heard, open_calm, open_song, pick_bar, play,
   song_bars, take_down, use_at,
 }
-import ./sound/speaker { Speaker }
+import ../sound/speaker { Speaker }
 
 with test_tabs, Speaker = Silence {}, Steadier = Unmeasured {}
 

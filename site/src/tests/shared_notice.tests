@@ -1,6 +1,6 @@
 import test_tabs { BrowserTab, open_tab, wait }
-import ./player { Silence, choose, notices, open_over_six, song_link, use_at }
-import ./sound/speaker { Speaker }
+import ./helpers/player { Silence, choose, notices, open_over_six, song_link, use_at }
+import ../sound/speaker { Speaker }
 
 with test_tabs, Speaker = Silence {}
 

@@ -1,10 +1,10 @@
 import test_tabs { css, open_tab, wait }
-import ./panels/steadying { Steadier }
-import ./player {
+import ../panels/steadying { Steadier }
+import ./helpers/player {
   Silence, Unmeasured, bars, choose, copied_link, earlier_villages, lengths, notice, open_song,
   opening_lengths, pick_bar, pick_earlier, six, song_bars, use_at,
 }
-import ./sound/speaker { Speaker }
+import ../sound/speaker { Speaker }
 
 with test_tabs, Speaker = Silence {}, Steadier = Unmeasured {}
 
