@@ -73,7 +73,7 @@ fn offered(notes: [Span]) -> List<(Text, List<Length>)> {
   named_chords(notes).map(chord => (chord.name() else panic("it has no name"), chord.lengths()))
 }
 
-test "each ready-built village holds the named chords that the ticket lists" {
+test "each ready-built village offers its named chords, and a bare hill has none" {
   expect offered(notes_of(preset(:saddle)))
     == [("A minor", [15, 9, 3]), ("C major", [15, 5, 3]), ("E minor", [20, 8, 6])]
   expect offered(notes_of(preset(:knoll)))

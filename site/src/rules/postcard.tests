@@ -1,5 +1,5 @@
 import ./presets { preset }
-import ./sketch { crowded, four_bars, sketch }
+import ./sketch { crowded, four_bars, hollow_plots, sketch }
 
 test "any village reads back as it was written" (
   hill: Hill,
@@ -30,11 +30,9 @@ test "a damaged or impossible village is refused" {
   expect parse(start + "00".repeat(30)) is none
 }
 
-const hollow = "00600040100050100045400010320040001020003000300030500050007000"
-
 test "a song has its own format, and a village without one has the link that it always had" {
-  expect write(preset(:saddle)) == "saddle-{hollow}"
-  expect write(preset(:saddle).with_song(four_bars)) == "saddle.4f931k0020008g30-{hollow}"
+  expect write(preset(:saddle)) == "saddle-{hollow_plots}"
+  expect write(preset(:saddle).with_song(four_bars)) == "saddle.4f931k0020008g30-{hollow_plots}"
 }
 
 test "a village with a song is refused wherever it's cut off" {
@@ -47,6 +45,6 @@ test "a village with a song is refused wherever it's cut off" {
 
 test "a damaged or impossible song is refused" {
   score = each("", "400", "3000", "0000", "4v00", "4990", "4390", "4030", "4903", "4é0", "4.00")
-  expect parse("saddle.{score}-{hollow}") is none
-  expect parse("saddle.{"4000".repeat(33)}-{hollow}") is none
+  expect parse("saddle.{score}-{hollow_plots}") is none
+  expect parse("saddle.{"4000".repeat(33)}-{hollow_plots}") is none
 }

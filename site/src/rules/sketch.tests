@@ -22,7 +22,10 @@ pub fn crowded(hill: Hill, roofs: [Cell], chimneys: [Cell]) -> Village {
   village
 }
 
-// The ticket's song, which is written for Harp Hollow.
+// Harp Hollow's plots, as they're written in a link.
+pub const hollow_plots = "00600040100050100045400010320040001020003000300030500050007000"
+
+// A song for Harp Hollow, with a chord, a solo, a rest and a duet, each for different beats.
 pub const four_bars = Song {
   bars: [
     Bar { lengths: [15, 9, 3], beats: 4 },

@@ -1,11 +1,13 @@
 import test_tabs { css, open_tab, wait }
-import ./helpers/player {
-  aim, caption, click_cell, earlier_villages, lengths, link, notices, open_six, opening_lengths,
-}
 import ../rules/postcard
 import ../rules/sketch { sketch }
 import ../rules/tools { Tool }
 import ../rules/village { Cell, Hill }
+import ./helpers/controls { aim, click_cell }
+import ./helpers/menu { earlier_villages }
+import ./helpers/opening { open_six }
+import ./helpers/screen { caption, lengths, notice, notices }
+import ./helpers/villages { broken_link, cottages_link, opening_lengths }
 
 with test_tabs
 
@@ -53,7 +55,7 @@ const no_room = "There's no room here for a cottage under the chimney."
 test "a chimney that has no room for its cottage says so, and changes nothing" {
   set_time_limit(120s)
   tab = open_six()
-  tab.visit(link)
+  tab.visit(cottages_link)
   tab.click("Chimney")
   for row in [2, 1] {
     aim(tab, 1, row)
@@ -64,7 +66,7 @@ test "a chimney that has no room for its cottage says so, and changes nothing" {
 
   tab.reload()
   expect lengths(tab) == "6" and earlier_villages(tab).is_empty()
-  tab.visit(link)
+  tab.visit(cottages_link)
   tab.click("Chimney")
   click_cell(tab, 1, 3)
   expect lengths(tab) == "1 2" and not tab.has_text(css("main"), no_room)
@@ -72,25 +74,25 @@ test "a chimney that has no room for its cottage says so, and changes nothing" {
 
 // A finger has no aim once it lifts, so the caption can't say it.
 test "a tap where a chimney has no room says so too" {
-  tab = open_tab(link)
+  tab = open_tab(cottages_link)
   tab.resize(390, 800)
   tab.click("Chimney")
   tab.finger_down(css("#village"), 80.0, 526.0)
   tab.finger_up()
-  expect notices(tab).any(text => text.starts_with(no_room)) and lengths(tab) == "3"
+  expect notices(tab).has(no_room) and lengths(tab) == "3"
 }
 
 test "a notice that comes again shows once, as the newest, and has its full time" {
-  tab = open_tab(link)
+  tab = open_tab(cottages_link)
   tab.click("Chimney")
   for _ in 0..3 { click_cell(tab, 1, 2) }
-  expect notices(tab).size == 2 and notices(tab)[0].starts_with(no_room)
-  for _ in 0..3 { tab.visit("/#slope-1000") }
+  expect notices(tab).size == 2 and notice(tab) == no_room
+  for _ in 0..3 { tab.visit(broken_link) }
   wait(4s)
   click_cell(tab, 1, 2)
-  expect notices(tab).size == 3 and notices(tab)[0].starts_with(no_room)
+  expect notices(tab).size == 3 and notice(tab) == no_room
   wait(4s)
-  expect notices(tab).size == 2 and notices(tab)[0].starts_with(no_room)
+  expect notices(tab).size == 2 and notice(tab) == no_room
   wait(3s)
   expect notices(tab).is_empty()
 }

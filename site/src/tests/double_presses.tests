@@ -1,12 +1,15 @@
 // The second half of a double click or tap, when the first has closed what lay over the village.
 import test_tabs { BrowserTab, css, wait }
-import ./helpers/player {
-  Pointer, Silence, Spot, click_cell, heard, is_still_six, kept, lengths, middle_of, notices,
-  open_over_six, press_at, six, six_plots, song_link,
-}
 import ../rules/postcard
 import ../rules/sketch { sketch }
 import ../sound/speaker { Speaker }
+import ./helpers/controls { Pointer, Spot, click_cell, middle_of, press_at }
+import ./helpers/fakes { Silence }
+import ./helpers/hearing { heard }
+import ./helpers/opening { open_six }
+import ./helpers/screen { lengths, notices }
+import ./helpers/stored { is_still_six, kept }
+import ./helpers/villages { six_menu_label, six_plots, song_link }
 
 with test_tabs, Speaker = Silence {}
 
@@ -25,12 +28,12 @@ fn double_click_in_menu(tab: BrowserTab, item: Str) {
 
 test "a double click in the menu builds nothing, and two quick clicks on the village both build" {
   set_time_limit(120s)
-  tab = open_over_six(song_link, 1366, 768)
+  tab = open_six(song_link, 1366, 768)
   double_click_in_menu(tab, "Copy a link to this village")
   expect (tab.copied() else "").ends_with(song_link) and is_still_six(tab)
   double_click_in_menu(tab, "Start on a bare knoll")
   expect kept(tab) == "knoll-" + "00".repeat(31)
-  double_click_in_menu(tab, six)
+  double_click_in_menu(tab, six_menu_label)
   expect kept(tab) == "knoll-{six_plots}"
   click_cell(tab, 14, 9)
   wait(120ms)
@@ -41,7 +44,7 @@ test "a double click in the menu builds nothing, and two quick clicks on the vil
 test "on a phone's side, a double tap on a notice's OK builds nothing" {
   set_time_limit(120s)
   (width, height) = each((844, 390), (740, 360))
-  tab = open_over_six(song_link, width, height, :finger)
+  tab = open_six(song_link, width, height, :finger)
   wait(1s)
   press_twice(tab, "OK", :finger, each(100ms, 250ms))
   expect notices(tab).is_empty() and is_still_six(tab)
@@ -70,7 +73,7 @@ fn cover_village(tab: BrowserTab, closing: Closing) -> Spot {
 // Towers fill the whole sky, so House changes something wherever it's used.
 fn open_towers(pointer: Pointer) -> BrowserTab {
   towers = sketch(List.filled_by(31, column => (column, 14)), hill: :knoll)
-  open_over_six("/#{postcard.write(towers)}", 899, 320, pointer)
+  open_six("/#{postcard.write(towers)}", 899, 320, pointer)
 }
 
 test "whatever a press closes, the tool works at that spot only after half a second" {
@@ -108,7 +111,7 @@ test "a quick press at another spot uses the tool, and so does the next one ther
 }
 
 test "the second press doesn't strum either" {
-  tab = open_over_six("/")
+  tab = open_six()
   tab.click("Calm")
   tab.click("Strum")
   spot = middle_of(tab, css(".wire"))

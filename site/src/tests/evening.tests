@@ -1,5 +1,4 @@
 import test_tabs { css, open_tab, wait }
-import ./helpers/player { Silence, caption, choose, click_cell, heard, lengths, link, open_calm }
 import ../rules/chords { concert_in }
 import ../rules/postcard
 import ../rules/presets { preset }
@@ -7,6 +6,14 @@ import ../rules/sketch { sketch }
 import ../rules/tools { Tool }
 import ../rules/village { Cell }
 import ../sound/speaker { Speaker }
+import ./helpers/controls { click_cell }
+import ./helpers/fakes { Silence }
+import ./helpers/hearing { heard }
+import ./helpers/menu { choose }
+import ./helpers/opening { open_calm }
+import ./helpers/screen { caption, lengths }
+import ./helpers/stored { keep_elsewhere }
+import ./helpers/villages { cottages_link }
 
 with test_tabs, Speaker = Silence {}
 
@@ -32,7 +39,7 @@ test "a card names a major or minor chord, and calls a single note a solo" {
   choose(tab, "Start from Bellwether Knoll")
   expect tab.texts(css(".chord")).filter(card => card.contains("m")) == ["6:5:4 E4 G4 B4 E minor"]
   expect tab.texts(css(".chord")).has("7:6:4 C♯4 E4 B4")
-  tab.visit(link)
+  tab.visit(cottages_link)
   expect tab.texts(css(".chord")) == ["Solo E5"]
 }
 
@@ -132,7 +139,7 @@ test "the tune leaves out a note however it went" {
     :redo => tab.click("Redo")
     :menu => choose(tab, "Start from Long Stair")
     :link => tab.visit("/#{without_15}")
-    :other_tab => tab.store(:local, "village", "\"{without_15}\"")
+    :other_tab => keep_elsewhere(tab, without_15)
   }
 
   wait(4700ms)

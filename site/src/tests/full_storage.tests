@@ -1,12 +1,14 @@
-import test_tabs { css, open_tab, wait }
-import ./helpers/player {
-  Silence, choose, click_cell, earlier_villages, lengths, notice, notices, open_six, six,
-}
+import test_tabs { open_tab, wait }
 import ../sound/speaker { Speaker }
+import ./helpers/controls { build_on, click_cell }
+import ./helpers/fakes { Silence }
+import ./helpers/menu { choose, earlier_villages }
+import ./helpers/opening { open_six }
+import ./helpers/screen { houses, lengths, notice, notices }
+import ./helpers/villages { long_stair_lengths, six_menu_label }
 
 with test_tabs, Speaker = Silence {}
 
-const long_stair = "18 9 16 12 5 3 4"
 const village_warning = "This browser won’t store your village, so it isn’t being kept."
 
 test "a village that can't be stored gets one notice, and building goes on" {
@@ -14,13 +16,13 @@ test "a village that can't be stored gets one notice, and building goes on" {
   tab = open_six()
   tab.set_storage_full(true)
   choose(tab, "Start from Long Stair")
-  expect lengths(tab) == long_stair
-  expect notices(tab).size == 1 and notice(tab).starts_with(village_warning)
+  expect lengths(tab) == long_stair_lengths
+  expect notices(tab).size == 1 and notice(tab) == village_warning
 
   is_dismissed = each(false, true)
   if is_dismissed { tab.click("OK") }
   for column in [2, 5, 7] { click_cell(tab, column, 13) }
-  expect tab.count(css(".house")) == 20 and notices(tab).size == if is_dismissed { 0 } else { 1 }
+  expect houses(tab) == 20 and notices(tab).size == if is_dismissed { 0 } else { 1 }
 }
 
 test "once there's room again, the next build keeps both the village and the one set aside" {
@@ -32,7 +34,7 @@ test "once there's room again, the next build keeps both the village and the one
   click_cell(tab, 2, 13)
   expect notices(tab).is_empty()
   tab.reload()
-  expect tab.count(css(".house")) == 18 and earlier_villages(tab) == [six]
+  expect houses(tab) == 18 and earlier_villages(tab) == [six_menu_label]
 }
 
 test "the notice waits to be read, and returns if storage fills up again" {
@@ -47,7 +49,7 @@ test "the notice waits to be read, and returns if storage fills up again" {
   expect notices(tab).is_empty()
   tab.set_storage_full(true)
   choose(tab, "Start from Long Stair")
-  expect notices(tab).size == 1 and notice(tab).starts_with(village_warning)
+  expect notices(tab).size == 1 and notice(tab) == village_warning
 }
 
 test "a tab whose village was refused doesn't later write over another tab's" {
@@ -56,8 +58,9 @@ test "a tab whose village was refused doesn't later write over another tab's" {
   tab.set_storage_full(true)
   choose(tab, "Start from Long Stair")
   tab.set_storage_full(false)
-  other = open_six()
+  other = open_tab("/")
+  build_on(other, :knoll, [0, 6])
   click_cell(tab, 2, 13)
   other.reload()
-  expect lengths(other) == "6" and notice(tab).starts_with(village_warning)
+  expect lengths(other) == "6" and notice(tab) == village_warning
 }

@@ -1,22 +1,26 @@
-import test_tabs { BrowserTab, css, open_blank_tab, open_tab, wait }
-import ./helpers/player {
-  Silence, caption, choose, click_cell, earlier_villages, six, lengths, link, notice, open_six,
-  opening_lengths,
-}
+import test_tabs { BrowserTab, open_blank_tab, open_tab, wait }
 import ../sound/speaker { Speaker }
+import ./helpers/controls { click_cell }
+import ./helpers/fakes { Silence }
+import ./helpers/menu { choose, copied_link, earlier_villages }
+import ./helpers/opening { open_six }
+import ./helpers/screen { caption, houses, lengths, notice }
+import ./helpers/stored { keep_elsewhere }
+import ./helpers/villages {
+  bellwether_lengths, broken_link, cottages_link, long_stair_lengths, opening_lengths,
+  six_menu_label,
+}
 
 with test_tabs, Speaker = Silence {}
 
-const knoll_lengths = "10 18 8 4 15 6 7 4 5"
-
 // Two cottages that stand five plots apart.
-const second_link = "/#slope-100000000010" + "00".repeat(25)
+const far_cottages = "slope-100000000010" + "00".repeat(25)
 
 // The player's own village is Bellwether Knoll, and they've just opened the link.
 fn open_link_over_knoll() -> BrowserTab {
   tab = open_tab("/")
   choose(tab, "Start from Bellwether Knoll")
-  tab.visit(link)
+  tab.visit(cottages_link)
   tab
 }
 
@@ -28,7 +32,7 @@ test "a bare hill says what to do, has a quiet evening, and can be undone" {
   tab.click("Call the evening")
   expect caption(tab) == "There are no strings, so the residents stay home tonight."
   wait(10s)
-  expect tab.is_visible("Call the evening") and tab.count(css(".house")) == 0
+  expect tab.is_visible("Call the evening") and houses(tab) == 0
   tab.click("Undo")
   expect lengths(tab) == opening_lengths
 }
@@ -36,37 +40,33 @@ test "a bare hill says what to do, has a quiet evening, and can be undone" {
 test "the village outlasts a reload, and a second tab follows it" {
   (tab, other) = (open_tab("/"), open_tab("/"))
   choose(other, "Start from Long Stair")
-  expect lengths(other) == "18 9 16 12 5 3 4"
+  expect lengths(other) == long_stair_lengths
   choose(tab, "Start from Bellwether Knoll")
   tab.reload()
-  expect lengths(tab) == knoll_lengths
-  expect lengths(other) == knoll_lengths and other.is_disabled("Undo")
+  expect lengths(tab) == bellwether_lengths
+  expect lengths(other) == bellwether_lengths and other.is_disabled("Undo")
 }
 
 test "a copied link opens the same village for a friend" {
   tab = open_tab("/")
   choose(tab, "Start from Bellwether Knoll")
-  choose(tab, "Copy a link to this village")
-  copied = tab.copied() else panic("nothing was copied")
-  expect copied.starts_with("http")
-  friend = open_tab("/#{copied.cut('#').1 else ""}", browser: "friend")
-  expect lengths(friend) == knoll_lengths
+  friend = open_tab(copied_link(tab), browser: "friend")
+  expect lengths(friend) == bellwether_lengths
 }
 
 test "a link to the player's own village doesn't call it a shared one" {
   tab = open_link_over_knoll()
   expect notice(tab).starts_with("This is a shared village. Building here sets yours aside")
   click_cell(tab, 5, 2)
-  choose(tab, "Copy a link to this village")
-  tab.visit("/#{(tab.copied() else "").cut('#').1 else ""}")
-  expect notice(tab).starts_with("That link holds your own village.") and lengths(tab) == "3 2"
+  tab.visit(copied_link(tab))
+  expect notice(tab) == "That link holds your own village." and lengths(tab) == "3 2"
 }
 
 test "opening a link doesn't cost the player their own village" {
   tab = open_link_over_knoll()
   expect lengths(tab) == "3"
   if each(true, false) { tab.click("Undo") } else { tab.reload() }
-  expect lengths(tab) == knoll_lengths
+  expect lengths(tab) == bellwether_lengths
 }
 
 test "Redo shows a shared village without keeping it" {
@@ -75,17 +75,17 @@ test "Redo shows a shared village without keeping it" {
   tab.click("Redo")
   expect lengths(tab) == "3"
   tab.reload()
-  expect lengths(tab) == knoll_lengths
+  expect lengths(tab) == bellwether_lengths
 }
 
 test "Undo from a second link shows the first without keeping it" {
   tab = open_link_over_knoll()
-  tab.visit(second_link)
+  tab.visit("/#{far_cottages}")
   expect lengths(tab) == "5"
   tab.click("Undo")
   expect lengths(tab) == "3"
   tab.reload()
-  expect lengths(tab) == knoll_lengths
+  expect lengths(tab) == bellwether_lengths
 }
 
 test "building on a shared village makes it the player's own" {
@@ -103,14 +103,14 @@ test "undoing a build on a shared village, and then its link, gives the player t
   click_cell(tab, 5, 2)
   tab.click("Undo")
   tab.click("Undo")
-  expect lengths(tab) == knoll_lengths
+  expect lengths(tab) == bellwether_lengths
   tab.reload()
-  expect lengths(tab) == knoll_lengths
+  expect lengths(tab) == bellwether_lengths
 }
 
 test "undoing a stray tap on a shared village keeps the player's own again" {
   tab = open_six()
-  tab.visit(link)
+  tab.visit(cottages_link)
   click_cell(tab, 5, 2)
   expect lengths(tab) == "3 2"
   tab.click("Undo")
@@ -119,12 +119,12 @@ test "undoing a stray tap on a shared village keeps the player's own again" {
   if is_redone { tab.click("Redo") }
   tab.reload()
   expect lengths(tab) == if is_redone { "3 2" } else { "6" }
-  expect earlier_villages(tab) == [six]
+  expect earlier_villages(tab) == [six_menu_label]
 }
 
 test "a shared village stays in view while the player builds their own in another tab" {
   tab = open_six()
-  other = open_tab(link)
+  other = open_tab(cottages_link)
   click_cell(tab, 10, 9)
   expect lengths(tab) == "6 4" and lengths(other) == "3"
   other.click("Undo")
@@ -140,7 +140,7 @@ test "a shared village stays in view while the player builds their own in anothe
 // A tab that's frozen misses the other tabs' writes.
 test "a tab that missed another's work doesn't write over it" {
   tab = open_link_over_knoll()
-  tab.store(:local, "village", "\"{second_link.cut('#').1 else ""}\"", is_heard: false)
+  keep_elsewhere(tab, far_cottages, is_heard: false)
   tab.click("Undo")
   tab.reload()
   expect lengths(tab) == "5"
@@ -149,18 +149,18 @@ test "a tab that missed another's work doesn't write over it" {
 test "a broken link and a broken save leave the opening village" {
   tab = open_blank_tab()
   tab.store(:local, "village", each("\{", `"knoll-ff"`))
-  tab.visit("/#slope-1000")
+  tab.visit(broken_link)
   expect tab.is_visible("That link doesn’t hold a village.") and lengths(tab) == opening_lengths
   choose(tab, "Start from Bellwether Knoll")
   tab.reload()
-  expect lengths(tab) == knoll_lengths
+  expect lengths(tab) == bellwether_lengths
 }
 
 test "building goes on when storage is full" {
   tab = open_tab("/")
   tab.set_storage_full(true)
   choose(tab, "Start from Bellwether Knoll")
-  expect lengths(tab) == knoll_lengths
+  expect lengths(tab) == bellwether_lengths
 }
 
 test "Undo and Redo are saved too" {
@@ -169,5 +169,5 @@ test "Undo and Redo are saved too" {
   tab.click("Undo")
   expect lengths(open_tab("/")) == opening_lengths
   tab.click("Redo")
-  expect lengths(open_tab("/")) == knoll_lengths
+  expect lengths(open_tab("/")) == bellwether_lengths
 }

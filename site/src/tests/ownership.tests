@@ -1,10 +1,7 @@
 // Compares what the page shows and keeps with a plain list of the villages that it has shown.
 import random
-import test_tabs { BrowserTab, css, open_blank_tab, open_tab, wait }
+import test_tabs { BrowserTab, css, open_blank_tab, wait }
 import ../panels/steadying { Steadier }
-import ./helpers/player {
-  Silence, Unmeasured, choose, earlier_villages, lengths, notice, notices, pick_bar, pick_earlier,
-}
 import ../rules/postcard
 import ../rules/presets { preset, village_name }
 import ../rules/sketch { crowded, four_bars, sketch }
@@ -13,6 +10,12 @@ import ../rules/strings { notes_of }
 import ../rules/tools { Tool }
 import ../rules/village { Cell, Hill, Village }
 import ../sound/speaker { Speaker }
+import ./helpers/controls { pick_bar }
+import ./helpers/fakes { Silence, Unmeasured }
+import ./helpers/menu { choose, copied_link, earlier_villages, pick_earlier }
+import ./helpers/screen { bars, houses, lengths, notice, notices }
+import ./helpers/stored { keep_elsewhere, kept, listed }
+import ./helpers/villages { broken_link }
 
 with test_tabs, Speaker = Silence {}, Steadier = Unmeasured {}
 
@@ -173,8 +176,6 @@ fn Model.follow(edit self, step: Step) {
   @kept = @trail[@at].opened_over else @shown()
 }
 
-fn as_stored(village: Village) -> Text { "\"{postcard.write(village)}\"" }
-
 fn as_listed(village: Village) -> Text {
   houses = village.plots.count(plot => plot.storeys > 0).with_noun("house", "houses")
   notes = notes_of(village).size.with_noun("note", "notes")
@@ -186,10 +187,9 @@ fn as_listed(village: Village) -> Text {
 fn perform(tab: BrowserTab, step: Step, model: Model) {
   match step {
     :open_link(source) => tab.visit("/#{postcard.write(model.find(source))}")
-    :open_broken_link => tab.visit("/#slope-1000")
+    :open_broken_link => tab.visit(broken_link)
     :copy_link => {
-      choose(tab, "Copy a link to this village")
-      expect (tab.copied() else "").cut('#').1 == postcard.write(model.shown())
+      expect copied_link(tab) == "/#{postcard.write(model.shown())}"
     }
     :start_bare(hill) => choose(tab, "Start on a bare {hill.name}")
     :start_from(hill) => choose(tab, "Start from {village_name(hill)}")
@@ -215,13 +215,13 @@ fn perform(tab: BrowserTab, step: Step, model: Model) {
       wait(6s)
     }
     :reload => tab.reload()
-    :other_tab(source) => keep_elsewhere(tab, model.find(source), model)
+    :other_tab(source) => act_as_other_tab(tab, model.find(source), model)
   }
 }
 
 // Does what another tab would, as it keeps a village whose song is the player's own.
-fn keep_elsewhere(tab: BrowserTab, village: Village, model: Model, is_heard: Bool = true) {
-  tab.store(:local, "village", as_stored(village), is_heard: is_heard)
+fn act_as_other_tab(tab: BrowserTab, village: Village, model: Model, is_heard: Bool = true) {
+  keep_elsewhere(tab, postcard.write(village), is_heard: is_heard)
   if village != model.kept { tab.store(:local, "tried", none, is_heard: is_heard) }
 }
 
@@ -229,10 +229,9 @@ fn keep_elsewhere(tab: BrowserTab, village: Village, model: Model, is_heard: Boo
 type Stored { kept: Village, earlier: List<Village> }
 
 fn Stored.new(tab: BrowserTab) -> Stored {
-  kept = postcard.parse((tab.stored(:local, "village") else "").replace("\"", ""))
   Stored {
-    kept: kept else panic("no village is kept"),
-    earlier: (tab.stored(:local, "earlier") else "").lines().filter_map(postcard.parse),
+    kept: postcard.parse(kept(tab)) else panic("no village is kept"),
+    earlier: listed(tab).filter_map(postcard.parse),
   }
 }
 
@@ -267,18 +266,19 @@ fn expect_no_loss(
     or (step is :redo and pushed_off.has(before.kept))
 }
 
-// The visit starts with `listed` earlier villages, since few visits would fill the list themselves.
-// A frozen tab doesn't hear the others, and only has to be right again after its next step.
-fn compare(steps: [Step], listed: Int = 0, is_frozen: Bool = false) {
+// The visit starts with `earlier_count` earlier villages, since few visits would fill the list
+// themselves. A frozen tab doesn't hear the others, and only has to be right again after its next
+// step.
+fn compare(steps: [Step], earlier_count: Int = 0, is_frozen: Bool = false) {
   var model = Model(preset(:knoll)), pushed_off = List<Village>(), taken = List<Song>()
-  model.earlier = List.filled_by(listed, i => sketch([(0, 9), (i + 1, 9)]))
+  model.earlier = List.filled_by(earlier_count, i => sketch([(0, 9), (i + 1, 9)]))
   tab = open_blank_tab()
   tab.store(:local, "earlier", model.earlier.map(postcard.write).join("\n"))
-  tab.store(:local, "village", as_stored(model.kept))
+  keep_elsewhere(tab, postcard.write(model.kept))
   tab.visit("/")
   for step in steps {
     if is_frozen and step is :other_tab(source) {
-      keep_elsewhere(tab, model.find(source), model, is_heard: false)
+      act_as_other_tab(tab, model.find(source), model, is_heard: false)
       model.follow(step)
       continue
     }
@@ -289,10 +289,10 @@ fn compare(steps: [Step], listed: Int = 0, is_frozen: Bool = false) {
     expect_no_loss(before, after, step, model.is_shared(), edit pushed_off, edit taken)
     model.follow(step)
     expect lengths(tab) == notes_of(model.shown()).map(note => "{note.length()}").join(" ")
-    expect tab.count(css(".house")) == model.shown().plots.count(plot => plot.storeys > 0)
-    expect tab.count(css(".bar")) == model.shown().song.bars.size
+    expect houses(tab) == model.shown().plots.count(plot => plot.storeys > 0)
+    expect bars(tab).size == model.shown().song.bars.size
     expect tab.is_visible("Take this song home") == model.shows_shared_song()
-    expect tab.stored(:local, "village") == as_stored(model.kept)
+    expect tab.stored(:local, "village") == "\"{postcard.write(model.kept)}\""
     expect after.earlier == model.earlier
     expect tab.is_disabled("Undo") == (model.at == 0)
     expect tab.is_disabled("Redo") == (model.at == model.trail.size - 1)
@@ -316,7 +316,7 @@ test "the kept village is the one that's showing, or the one that its link was o
   steps: Steps,
 ) {
   set_time_limit(120s)
-  compare(steps + back_and_forth, listed: 7)
+  compare(steps + back_and_forth, earlier_count: 7)
 }
 
 // Reloads and other tabs clear the history, so here they're rare, and it grows deep.
@@ -358,7 +358,7 @@ fn long_visit(seed: Int) -> List<Step> {
 test "a long visit keeps the right village at every step" {
   set_time_limit(480s)
   seed = each(0..4)
-  compare(long_visit(seed), listed: 8 - seed)
+  compare(long_visit(seed), earlier_count: 8 - seed)
 }
 
 test "starting from the village that a link is showing makes it the player's own" {
@@ -390,7 +390,11 @@ test "a tab that missed another's write does just what it would have done if it 
   set_time_limit(120s)
   missed = Step.other_tab(:built(:saddle, [Cell { column: 9, row: 3 }], []))
   next = each(Step.undo, :redo, :use(:house), :add_bar, :start_bare(:knoll), :pick_earlier(0))
-  compare(openings[each(0..openings.size)] + [missed, next, :undo], listed: 1, is_frozen: true)
+  compare(
+    openings[each(0..openings.size)] + [missed, next, :undo],
+    earlier_count: 1,
+    is_frozen: true,
+  )
 }
 
 test "a tab that missed another's song doesn't write over it" {
@@ -406,7 +410,10 @@ test "a tab that missed another's buildings or song loses neither by taking a so
 }
 
 test "a song that's taken home over another pushes only the oldest off a full list" {
-  compare([:add_bar, :open_link(:with_song(:slope)), :take_song_home, :undo, :redo], listed: 8)
+  compare(
+    [:add_bar, :open_link(:with_song(:slope)), :take_song_home, :undo, :redo],
+    earlier_count: 8,
+  )
 }
 
 test "a shared village that's just the same as the player's goes home in one step" {

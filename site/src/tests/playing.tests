@@ -1,9 +1,13 @@
 import random
 import test_tabs { css, open_tab, wait }
-import ./helpers/player { Silence, aim, caption, click_cell, heard, open_calm }
 import ../rules/presets { preset }
 import ../rules/strings { notes_of }
 import ../sound/speaker { Speaker }
+import ./helpers/controls { aim, click_cell }
+import ./helpers/fakes { Silence }
+import ./helpers/hearing { heard }
+import ./helpers/opening { open_calm }
+import ./helpers/screen { caption }
 
 with test_tabs, Speaker = Silence {}
 

@@ -1,19 +1,23 @@
 import test_tabs { BrowserTab, css, open_blank_tab, open_tab }
-import ./helpers/player {
-  Silence, build_on, choose, earlier_villages, lengths, open_six, pick_earlier, six,
-}
 import ../rules/postcard
 import ../rules/sketch { sketch }
 import ../rules/strings { notes_of }
 import ../sound/speaker { Speaker }
+import ./helpers/controls { build_on }
+import ./helpers/fakes { Silence }
+import ./helpers/menu { choose, earlier_villages, pick_earlier }
+import ./helpers/opening { open_six }
+import ./helpers/screen { lengths }
+import ./helpers/stored { listed }
+import ./helpers/villages { six_menu_label }
 
 with test_tabs, Speaker = Silence {}
 
-const slope = "The slope, 2 houses, 1 note"
+const slope_menu_label = "The slope, 2 houses, 1 note"
 
 // The menu describes such villages alike, so this gives each one's hill and first note.
-fn stored_list(tab: BrowserTab) -> Text {
-  (tab.stored(:local, "earlier") else "").lines()
+fn listed_notes(tab: BrowserTab) -> Text {
+  listed(tab)
     .filter_map(postcard.parse)
     .map(village => "{village.hill.name} {notes_of(village)[0].length()}")
     .join(", ")
@@ -38,23 +42,23 @@ test "browsing the menu sets the player's village aside, and pushes nothing out"
   }
 
   tab.reload()
-  expect earlier_villages(tab) == [six]
-  choose(tab, six)
+  expect earlier_villages(tab) == [six_menu_label]
+  choose(tab, six_menu_label)
   tab.reload()
-  expect lengths(tab) == "6" and earlier_villages(tab) == [six]
+  expect lengths(tab) == "6" and earlier_villages(tab) == [six_menu_label]
 }
 
 test "picking an earlier village sets aside the one that it replaces, and Undo goes back" {
   set_time_limit(120s)
   tab = open_six()
   build_on(tab, :slope, [0, 4])
-  choose(tab, six)
-  expect lengths(tab) == "6" and earlier_villages(tab) == [slope, six]
+  choose(tab, six_menu_label)
+  expect lengths(tab) == "6" and earlier_villages(tab) == [slope_menu_label, six_menu_label]
   tab.click("Undo")
-  expect lengths(tab) == "4" and earlier_villages(tab) == [slope, six]
+  expect lengths(tab) == "4" and earlier_villages(tab) == [slope_menu_label, six_menu_label]
   tab.click("Redo")
-  choose(tab, slope)
-  expect lengths(tab) == "4" and earlier_villages(tab) == [six, slope]
+  choose(tab, slope_menu_label)
+  expect lengths(tab) == "4" and earlier_villages(tab) == [six_menu_label, slope_menu_label]
 }
 
 test "a ninth village pushes out the oldest, though never the one being picked" {
@@ -62,20 +66,20 @@ test "a ninth village pushes out the oldest, though never the one being picked" 
   tab = open_six()
   for length in 1..=8 { build_on(tab, :slope, [0, length]) }
   middle = "slope 7, slope 6, slope 5, slope 4, slope 3, slope 2"
-  expect stored_list(tab) == "{middle}, slope 1, knoll 6"
+  expect listed_notes(tab) == "{middle}, slope 1, knoll 6"
   if each(true, false) {
-    choose(tab, six)
-    expect stored_list(tab) == "slope 8, {middle}, knoll 6" and lengths(tab) == "6"
-    expect earlier_villages(tab) == List.filled(7, Text(slope)) + [six]
+    choose(tab, six_menu_label)
+    expect listed_notes(tab) == "slope 8, {middle}, knoll 6" and lengths(tab) == "6"
+    expect earlier_villages(tab) == List.filled(7, Text(slope_menu_label)) + [six_menu_label]
   } else {
     choose(tab, "Start on a bare saddle")
-    expect stored_list(tab) == "slope 8, {middle}, slope 1"
+    expect listed_notes(tab) == "slope 8, {middle}, slope 1"
   }
 }
 
 test "an entry that can't be read is skipped, and the others still open" {
   tab = open_full_list(each("slope-1000", `["`))
-  expect earlier_villages(tab) == List.filled(8, Text(slope))
+  expect earlier_villages(tab) == List.filled(8, Text(slope_menu_label))
   for place in 0..8 {
     pick_earlier(tab, place)
     expect lengths(tab) == "{8 - place}"
@@ -90,8 +94,8 @@ test "an open menu follows another tab's list, and opens the village that's pick
   tab = open_tab("/")
   tab.click("Villages")
   choose(other, "Start from Long Stair")
-  expect tab.is_visible(slope)
-  tab.click(six)
+  expect tab.is_visible(slope_menu_label)
+  tab.click(six_menu_label)
   expect lengths(tab) == "6" and lengths(other) == "6"
 }
 

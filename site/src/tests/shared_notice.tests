@@ -1,18 +1,20 @@
 import test_tabs { BrowserTab, open_tab, wait }
-import ./helpers/player { Silence, choose, notices, open_over_six, song_link, use_at }
 import ../sound/speaker { Speaker }
+import ./helpers/controls { use_at }
+import ./helpers/fakes { Silence }
+import ./helpers/menu { choose }
+import ./helpers/opening { open_six }
+import ./helpers/screen { notices }
+import ./helpers/villages { song_link }
 
 with test_tabs, Speaker = Silence {}
 
 const shared = "This is a shared village. Building here sets yours aside, and Undo goes back."
 
-// A toast's buttons, from OK on, are part of its text.
-fn words(tab: BrowserTab) -> List<Text> { notices(tab).map(text => Text(text.cut_text(" OK").0)) }
-
 fn open_link() -> BrowserTab {
-  tab = open_over_six(song_link)
+  tab = open_six(song_link)
   wait(1s)
-  expect words(tab) == [shared]
+  expect notices(tab) == [shared]
   tab
 }
 
@@ -21,18 +23,18 @@ test "taking the song home leaves only the song's notice, for its five seconds" 
   tab.click("Take this song home")
   for time in [0s, 4.9s] {
     wait(time)
-    expect words(tab) == ["The song is in your village. 3 bars need more strings."]
+    expect notices(tab) == ["The song is in your village. 3 bars need more strings."]
   }
 
   wait(0.2s)
-  expect words(tab).is_empty()
+  expect notices(tab).is_empty()
 }
 
 test "the notice goes with an edit, Undo or a choice in the menu" {
   tab = open_link()
   label = each("Add a bar", "Undo", "Start from Long Stair")
   if label.starts_with("Start") { choose(tab, label) } else { tab.click(label) }
-  expect words(tab).is_empty()
+  expect notices(tab).is_empty()
 }
 
 test "the notice stays for its ten seconds while the shared village does" {
@@ -44,7 +46,7 @@ test "the notice stays for its ten seconds while the shared village does" {
   }
 
   wait(8.9s)
-  expect words(tab) == [shared]
+  expect notices(tab) == [shared]
   wait(0.2s)
-  expect words(tab).is_empty()
+  expect notices(tab).is_empty()
 }

@@ -1,16 +1,19 @@
 import test_tabs { css, open_tab, wait }
 import ../panels/steadying { Steadier }
-import ./helpers/player {
-  Silence, Unmeasured, bars, choose, copied_link, earlier_villages, lengths, notice, open_song,
-  opening_lengths, pick_bar, pick_earlier, six, song_bars, use_at,
-}
+import ../rules/sketch { hollow_plots }
 import ../sound/speaker { Speaker }
+import ./helpers/controls { pick_bar, use_at }
+import ./helpers/fakes { Silence, Unmeasured }
+import ./helpers/menu { choose, copied_link, earlier_villages, pick_earlier }
+import ./helpers/opening { four_bars_shown, open_four_bars, open_six }
+import ./helpers/screen { bars, lengths, notice }
+import ./helpers/villages { opening_lengths, six_menu_label }
 
 with test_tabs, Speaker = Silence {}, Steadier = Unmeasured {}
 
 test "the longest song reaches a reload, a second tab and a friend, unless its link is cut" {
   set_time_limit(120s)
-  (other, tab) = (open_tab("/"), open_song())
+  (other, tab) = (open_tab("/"), open_four_bars())
   for _ in 0..28 { tab.click("C major (15, 5, 3)") }
   (written, link) = (bars(tab), copied_link(tab))
   tab.reload()
@@ -23,10 +26,8 @@ test "the longest song reaches a reload, a second tab and a friend, unless its l
 
 test "a shared song replaces the player's village only once it's edited" {
   set_time_limit(120s)
-  link = copied_link(open_song())
-  tab = open_tab("/", browser: "friend")
-  choose(tab, "Start on a bare knoll")
-  for column in [0, 6] { use_at(tab, "House", column, 9) }
+  link = copied_link(open_four_bars())
+  tab = open_six(browser: "friend")
 
   // Neither a refusal nor an edit that changes nothing counts as building.
   tab.visit(link)
@@ -39,7 +40,7 @@ test "a shared song replaces the player's village only once it's edited" {
   tab.visit(link)
   pick_bar(tab, 2)
   tab.click("2 beats")
-  expect earlier_villages(tab) == [six]
+  expect earlier_villages(tab) == [six_menu_label]
   expect bars(open_tab("/", browser: "friend"))[1] == "Bar 2 20 2 beats"
   tab.click("Undo")
   tab.reload()
@@ -50,11 +51,11 @@ test "villages that differ only in their songs are each set aside, with their ba
   set_time_limit(120s)
   (three, four) =
     ("The saddle, 18 houses, 10 notes, 3 bars", "The saddle, 18 houses, 10 notes, 4 bars")
-  tab = open_song()
+  tab = open_four_bars()
   choose(tab, "Start from Long Stair")
   expect bars(tab).is_empty() and earlier_villages(tab) == [four]
   pick_earlier(tab, 0)
-  expect bars(tab) == song_bars
+  expect bars(tab) == four_bars_shown
   pick_bar(tab, 3)
   tab.click("Delete")
   choose(tab, "Start from Harp Hollow")
@@ -63,8 +64,7 @@ test "villages that differ only in their songs are each set aside, with their ba
   pick_earlier(tab, 0)
   pick_bar(tab, 1)
   for _ in 0..3 { tab.click("Delete") }
-  expect copied_link(tab)
-    == "/#saddle-00600040100050100045400010320040001020003000300030500050007000"
+  expect copied_link(tab) == "/#saddle-{hollow_plots}"
   choose(tab, "Start on a bare knoll")
   expect earlier_villages(tab) == [three, four]
   tab.click("Add a bar")
@@ -73,18 +73,18 @@ test "villages that differ only in their songs are each set aside, with their ba
 }
 
 test "two tabs take turns at one song, and lose none of it" {
-  (tab, other) = (open_song(), open_tab("/"))
+  (tab, other) = (open_four_bars(), open_tab("/"))
   pick_bar(other, 4)
   other.click("Delete")
-  expect bars(tab) == song_bars[..3] and tab.count(css(".editor")) == 0
+  expect bars(tab) == four_bars_shown[..3] and tab.count(css(".editor")) == 0
   use_at(tab, "House", 11, 4)
   other.click("Add a bar")
-  expect bars(tab) == song_bars[..3] + ["Bar 4 Rest 4 beats"] and bars(other) == bars(tab)
+  expect bars(tab) == four_bars_shown[..3] + ["Bar 4 Rest 4 beats"] and bars(other) == bars(tab)
   expect lengths(tab) == "8 20 6 18 3 16 15 3 9 2 5"
 }
 
 test "a song that can't be stored gets the notice, and the next edit tries again" {
-  tab = open_song()
+  tab = open_four_bars()
   tab.set_storage_full(true)
   tab.click("Add a bar")
   expect notice(tab).starts_with("This browser won’t store your village") and bars(tab).size == 5
@@ -92,5 +92,5 @@ test "a song that can't be stored gets the notice, and the next edit tries again
   tab.click("1 beat")
   expect notice(tab) == ""
   tab.reload()
-  expect bars(tab) == song_bars + ["Bar 5 Rest 1 beat"] and lengths(tab) == opening_lengths
+  expect bars(tab) == four_bars_shown + ["Bar 5 Rest 1 beat"] and lengths(tab) == opening_lengths
 }

@@ -1,15 +1,16 @@
 import test_tabs { css, wait }
 import ../panels/steadying { Steadier }
-import ./helpers/player {
-  Silence, Unmeasured, bars, bowed_during, caption, heard, open_calm, open_song, pick_bar, play,
-  song_bars, take_down, use_at,
-}
 import ../sound/speaker { Speaker }
+import ./helpers/controls { pick_bar, take_down, use_at }
+import ./helpers/fakes { Silence, Unmeasured }
+import ./helpers/hearing { bowed_during, heard, play }
+import ./helpers/opening { four_bars_shown, open_calm, open_four_bars }
+import ./helpers/screen { bars, caption }
 
 with test_tabs, Speaker = Silence {}, Steadier = Unmeasured {}
 
 test "the residents bow the song once, and then their usual seven bars" {
-  tab = open_song()
+  tab = open_four_bars()
   expect play(tab, 54s) == [
     "0.00: 15 9 3", "3.00: 20", "3.75:", "5.25: 16 3", "11.25: 18 9 6", "17.25: 9 6 3",
     "23.25: 20 15 5", "29.25: 15 6 3", "35.25: 16 8 6", "41.25: 8 6 3", "47.25: 18 9 6", "53.25:",
@@ -25,7 +26,7 @@ test "the residents bow the song once, and then their usual seven bars" {
 }
 
 test "each bar is marked and has its residents, and strings answer it but play no tune" {
-  tab = open_song()
+  tab = open_four_bars()
   wait(4s)
   hummed = heard(:hummed).size
   tab.click("Play the song")
@@ -35,7 +36,7 @@ test "each bar is marked and has its residents, and strings answer it but play n
     (2, 0, 1500ms, "rest"),
     (3, 2, 6s, "play B2, E5"),
   ] {
-    expect tab.texts(css("[aria-current=true]")) == [song_bars[place]]
+    expect tab.texts(css("[aria-current=true]")) == [four_bars_shown[place]]
     expect caption(tab) == "Bar {place + 1} of your song. The residents {deed}."
     expect tab.count(css(".bowing")) == players and tab.count(css(".bowed")) == players
     wait(time)
@@ -61,16 +62,16 @@ test "equal bars are each struck afresh, and so is bar 1 when the song is played
 }
 
 test "a bar that lacks a length is silent for its time, and returns with that length" {
-  tab = open_song()
+  tab = open_four_bars()
   take_down(tab, 25, 9)
   expect play(tab, 12s) == ["0.00: 15 9 3", "3.00: 20", "3.75:", "5.25:", "11.25: 18 9 6"]
   tab.reload()
   use_at(tab, "House", 25, 9)
-  expect bars(tab) == song_bars and play(tab, 6s).last() == "5.25: 16 3"
+  expect bars(tab) == four_bars_shown and play(tab, 6s).last() == "5.25: 16 3"
 }
 
 test "the residents follow the village and the song at once" {
-  tab = open_song()
+  tab = open_four_bars()
   _ = play(tab, 6s)
   expect bowed_during(6s, () => take_down(tab, 25, 9)) == ["0.00:", "5.25: 18 9 6"]
   tab.click("Undo")
@@ -79,7 +80,8 @@ test "the residents follow the village and the song at once" {
 
   take_down(tab, 29, 12)
   take_down(tab, 24, 7)
-  expect bars(tab) == ["{song_bars[0]} Needs 15", "{song_bars[1]} Needs 20", song_bars[2]]
+  expect bars(tab)
+    == ["{four_bars_shown[0]} Needs 15", "{four_bars_shown[1]} Needs 20", four_bars_shown[2]]
   expect tab.is_disabled("Play the song")
   tab.click("End the evening")
   expect bowed_during(6s, () => tab.click("Call the evening")) == ["0.00:", "5.00: 18 9 6"]
@@ -104,14 +106,14 @@ test "a bar that's changed keeps the time that it has had, and one that takes it
     ("Later", "0.00: 20, 0.75: 15 9 3, 3.75:"),
     ("Add a bar", "2.00: 20, 2.75:, 4.25: 16 3"),
   )
-  tab = open_song()
+  tab = open_four_bars()
   pick_bar(tab, 1)
   _ = play(tab, 1s)
   expect bowed_during(5s, () => tab.click(label)).join(", ") == expected
 }
 
 test "a bar carries on when its player moves to a twin, and rejoins when its length returns" {
-  tab = open_song()
+  tab = open_four_bars()
   _ = play(tab, 1s)
   expect bowed_during(500ms, () => take_down(tab, 25, 9)).is_empty()
   expect bowed_during(500ms, () => take_down(tab, 24, 7)) == ["0.00:"]
@@ -136,7 +138,7 @@ fn plucked_by(deed: fn()) -> List<List<Int>> {
 }
 
 test "a bar is plucked all at once as it's written or picked, but not if it lacks a length" {
-  tab = open_song()
+  tab = open_four_bars()
   expect plucked() == [[15, 9, 3], [20], [16], [16, 3]]
   expect plucked_by(() => pick_bar(tab, 1)) == [[15, 9, 3]]
   expect plucked_by(() => pick_bar(tab, 3)).is_empty()
@@ -149,7 +151,7 @@ test "a bar is plucked all at once as it's written or picked, but not if it lack
 }
 
 test "a muted page shows a picked bar's strings move, and sounds nothing" {
-  tab = open_song()
+  tab = open_four_bars()
   tab.click("Mute")
   wait(4s)
   expect plucked_by(() => pick_bar(tab, 1)).is_empty()

@@ -1,21 +1,24 @@
 // The song's controls stay under the finger that pressed them.
 import random
 import test_tabs { BrowserTab, css, wait }
-import ./helpers/player {
-  Pointer, Silence, Spot, bars, bellwether, is_still_six, middle_of, open_over_six, press_at,
-}
 import ../sound/speaker { Speaker }
+import ./helpers/controls { Pointer, Spot, middle_of, press_at }
+import ./helpers/fakes { Silence }
+import ./helpers/opening { open_six }
+import ./helpers/screen { bars }
+import ./helpers/stored { is_still_six }
+import ./helpers/villages { bellwether_plots }
 
 with test_tabs, Speaker = Silence {}
 
-fn open_song(score: Str, width: Int, height: Int, pointer: Pointer) -> BrowserTab {
-  tab = open_over_six("/#knoll.{score}-{bellwether}", width, height, pointer)
+fn open_shared_song(digits: Str, width: Int, height: Int, pointer: Pointer) -> BrowserTab {
+  tab = open_six("/#knoll.{digits}-{bellwether_plots}", width, height, pointer)
   tab.click("OK")
   tab
 }
 
 fn open_eight() -> BrowserTab {
-  open_song("440045004600470048004a004f004i00", 390, 800, :finger)
+  open_shared_song("440045004600470048004a004f004i00", 390, 800, :finger)
 }
 
 // Scrolls the control into view, and returns its middle.
@@ -80,7 +83,7 @@ test "in any window, a bar or an arrow that's pressed stays where it was" {
   pointer = if width < 900 { Pointer.finger } else { :mouse }
 
   // The named chord that lacks a string is taller than the other bars.
-  tab = open_song("4400".repeat(8) + "4fca" + "4600".repeat(5), width, height, pointer)
+  tab = open_shared_song("4400".repeat(8) + "4fca" + "4600".repeat(5), width, height, pointer)
   var rng = random.new(seed)
   for round in 0..4 {
     // The first round makes the village the player's own, and takes bar 9 past bar 10.

@@ -1,19 +1,18 @@
-import test_tabs { BrowserTab, css, open_tab, wait }
-import ./helpers/player {
-  Silence, bars, bellwether, bowed_during, caption, choose, copied_link, earlier_villages, lengths,
-  notice, open_song, opening_lengths, pick_bar, pick_earlier, play, six_plots, song_bars, song_link,
-  use_at,
-}
+import test_tabs { css, open_tab, wait }
+import ../rules/sketch { hollow_plots }
 import ../sound/speaker { Speaker }
+import ./helpers/controls { pick_bar, use_at }
+import ./helpers/fakes { Silence }
+import ./helpers/hearing { bowed_during, play }
+import ./helpers/menu { copied_link, earlier_villages, pick_earlier }
+import ./helpers/opening { four_bars_shown, open_four_bars, open_six }
+import ./helpers/screen { bars, caption, houses, lengths, notice }
+import ./helpers/villages { bellwether_plots, opening_lengths, six_plots, song_link }
 
 with test_tabs, Speaker = Silence {}
 
 const take_home = "Take this song home"
 
-// The toast's buttons, from OK on, are part of its text.
-fn expect_notice(tab: BrowserTab, text: Str) { expect notice(tab).cut_text(" OK").0 == text }
-
-const hollow = "00600040100050100045400010320040001020003000300030500050007000"
 const score = "4fa61i0020008860"
 
 const sent: List<Text> = [
@@ -30,21 +29,10 @@ const sent_in_six: List<Text> = [
   "{sent[3]} Needs 8",
 ]
 
-// It's built by the keys, which need no Chromium.
-fn open_six_then(link: Str) -> BrowserTab {
-  tab = open_tab("/")
-  choose(tab, "Start on a bare knoll")
-  for column in [0, 6] { use_at(tab, "House", column, 9) }
-  tab.visit(link)
-  tab
-}
-
-fn houses(tab: BrowserTab) -> Int { tab.count(css(".house")) }
-
 test "the button shows only on a shared village that has a song" {
   tab = open_tab("/")
   expect not tab.is_visible(take_home)
-  tab.visit("/#knoll-{bellwether}")
+  tab.visit("/#knoll-{bellwether_plots}")
   expect not tab.is_visible(take_home)
   tab.visit(song_link)
   expect tab.is_visible(take_home)
@@ -60,25 +48,25 @@ test "the song comes home to the player's village, and is kept and shared with i
   if each(false, true) { tab.click(take_home) } else { tab.press_in(take_home, "enter") }
   at_home = ["{sent[0]} Needs 10"] + sent[1..]
   expect lengths(tab) == opening_lengths and bars(tab) == at_home
-  expect_notice(tab, "The song is in your village. 1 bar needs more strings.")
+  expect notice(tab) == "The song is in your village. 1 bar needs more strings."
   expect not tab.is_visible(take_home) and tab.is_focused(css(".song"))
   tab.reload()
   expect lengths(tab) == opening_lengths and bars(tab) == at_home and not tab.is_visible(take_home)
-  expect copied_link(tab) == "/#saddle.{score}-{hollow}"
+  expect copied_link(tab) == "/#saddle.{score}-{hollow_plots}"
 }
 
 test "a song that the village can't play arrives whole, and sounds as its strings are built" {
-  tab = open_six_then(song_link)
+  tab = open_six(song_link)
   tab.click(take_home)
   expect houses(tab) == 2 and lengths(tab) == "6" and bars(tab) == sent_in_six
-  expect_notice(tab, "The song is in your village. 3 bars need more strings.")
+  expect notice(tab) == "The song is in your village. 3 bars need more strings."
   expect tab.is_disabled("Play the song") and earlier_villages(tab).is_empty()
   use_at(tab, "House", 14, 9)
   expect play(tab, 6s) == ["0.00:", "3.00:", "3.75:", "5.25: 8 6"]
 }
 
 test "taking a song home is one Undo step" {
-  tab = open_six_then(song_link)
+  tab = open_six(song_link)
   shared = lengths(tab)
   tab.click(take_home)
   tab.click("Undo")
@@ -100,7 +88,7 @@ test "the residents carry on at the same bar, on the notes of the player's villa
 }
 
 test "the song joins what another tab has built meanwhile, and reaches that tab" {
-  tab = open_six_then(song_link)
+  tab = open_six(song_link)
   other = open_tab("/")
   use_at(other, "House", 14, 9)
   tab.click(take_home)
@@ -114,9 +102,9 @@ test "the song joins what another tab has built meanwhile, and reaches that tab"
 }
 
 test "a song that comes back on the player's own buildings is taken home like any other" {
-  tab = open_six_then("/#knoll.2600-{six_plots}")
+  tab = open_six("/#knoll.2600-{six_plots}")
   tab.click(take_home)
-  expect_notice(tab, "The song is in your village.")
+  expect notice(tab) == "The song is in your village."
   expect not tab.is_visible(take_home)
   tab.click("Undo")
   expect tab.is_visible(take_home) and bars(tab) == ["Bar 1 6 2 beats"]
@@ -130,18 +118,18 @@ test "a song that comes back on the player's own buildings is taken home like an
 }
 
 test "a song that the player already had is set aside with its village, and outlasts a reload" {
-  tab = open_song()
+  tab = open_four_bars()
   tab.visit(song_link)
   tab.click(take_home)
   tab.reload()
-  expect copied_link(tab) == "/#saddle.{score}-{hollow}"
+  expect copied_link(tab) == "/#saddle.{score}-{hollow_plots}"
   expect earlier_villages(tab) == ["The saddle, 18 houses, 10 notes, 4 bars"]
   pick_earlier(tab, 0)
-  expect lengths(tab) == opening_lengths and bars(tab) == song_bars
+  expect lengths(tab) == opening_lengths and bars(tab) == four_bars_shown
 }
 
 test "taking the same song again goes home in one step, and sets nothing aside" {
-  tab = open_six_then(song_link)
+  tab = open_six(song_link)
   tab.click(take_home)
   tab.visit(song_link)
   tab.click(take_home)
@@ -152,9 +140,9 @@ test "taking the same song again goes home in one step, and sets nothing aside" 
 
 test "the longest song comes home, though no bar of it can be played" {
   longest = "8uts".repeat(32)
-  tab = open_six_then("/#knoll.{longest}-{bellwether}")
+  tab = open_six("/#knoll.{longest}-{bellwether_plots}")
   tab.click(take_home)
-  expect_notice(tab, "The song is in your village. 32 bars need more strings.")
+  expect notice(tab) == "The song is in your village. 32 bars need more strings."
   expect copied_link(tab) == "/#knoll.{longest}-{six_plots}"
 }
 

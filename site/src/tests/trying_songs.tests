@@ -2,16 +2,19 @@
 import random
 import test_tabs { BrowserTab, open_tab }
 import ../panels/steadying { Steadier }
-import ./helpers/player {
-  Silence, Unmeasured, bars, bellwether, choose, earlier_villages, kept, lengths, listed,
-  open_over_six, opening_lengths, pick_bar, six, six_plots, use_at,
-}
 import ../sound/speaker { Speaker }
+import ./helpers/controls { pick_bar, use_at }
+import ./helpers/fakes { Silence, Unmeasured }
+import ./helpers/menu { choose, earlier_villages }
+import ./helpers/opening { open_six }
+import ./helpers/screen { bars, lengths }
+import ./helpers/stored { keep_elsewhere, kept, listed }
+import ./helpers/villages { bellwether_plots, opening_lengths, six_menu_label, six_plots }
 
 with test_tabs, Speaker = Silence {}, Steadier = Unmeasured {}
 
 // Its song is one bar of this length, for 4 beats.
-fn link_to_song(length: Int) -> Text { "/#knoll.4{length}00-{bellwether}" }
+fn link_to_song(length: Int) -> Text { "/#knoll.4{length}00-{bellwether_plots}" }
 
 fn try_song(tab: BrowserTab, length: Int) {
   tab.visit(link_to_song(length))
@@ -22,7 +25,7 @@ fn six_with(score: Str) -> Text { "knoll.{score}-{six_plots}" }
 
 test "nine songs, each tried in a new tab, push no village off the list" {
   set_time_limit(120s)
-  var tab = open_over_six("/")
+  var tab = open_six()
   choose(tab, "Start from Harp Hollow")
   for length in 1..=9 {
     tab = open_tab(link_to_song(length))
@@ -30,13 +33,13 @@ test "nine songs, each tried in a new tab, push no village off the list" {
   }
 
   expect lengths(tab) == opening_lengths and bars(tab) == ["Bar 1 9 4 beats"]
-  expect earlier_villages(tab) == [six]
+  expect earlier_villages(tab) == [six_menu_label]
   for _ in 0..2 { tab.click("Undo") }
   expect lengths(tab) == opening_lengths and bars(tab) == ["Bar 1 8 4 beats"]
 }
 
 test "a song that was only tried isn't set aside after a reload, but one that was edited is" {
-  tab = open_over_six("/")
+  tab = open_six()
   tab.click("Add a bar")
   try_song(tab, 1)
   tab.reload()
@@ -49,7 +52,7 @@ test "a song that was only tried isn't set aside after a reload, but one that wa
 }
 
 test "a song that was already the player's when they took it home stays theirs" {
-  tab = open_over_six("/")
+  tab = open_six()
   for label in ["Add a bar", "6 E4"] { tab.click(label) }
   try_song(tab, 6)
   expect listed(tab).is_empty()
@@ -58,12 +61,12 @@ test "a song that was already the player's when they took it home stays theirs" 
 }
 
 test "if the page can't tell that a song was only tried, it sets the song aside" {
-  tab = open_over_six("/")
+  tab = open_six()
   try_song(tab, 1)
   match each("lost", "damaged", "edited by an older page") {
     "lost" => tab.store(:local, "tried", none)
     "damaged" => tab.store(:local, "tried", "\{")
-    else => tab.store(:local, "village", "\"{six_with("2100")}\"")
+    else => keep_elsewhere(tab, six_with("2100"))
   }
 
   if each(false, true) { tab.reload() }
@@ -73,7 +76,7 @@ test "if the page can't tell that a song was only tried, it sets the song aside"
 }
 
 test "a tab that missed an edit sets the song aside, even if it was changed back" {
-  tab = open_over_six("/")
+  tab = open_six()
   try_song(tab, 1)
   tab.store(:local, "tried", "", is_heard: false)
   try_song(tab, 2)
@@ -81,7 +84,7 @@ test "a tab that missed an edit sets the song aside, even if it was changed back
 }
 
 test "songs that are tried while storage is full aren't set aside once there's room" {
-  tab = open_over_six("/")
+  tab = open_six()
   tab.set_storage_full(true)
   for length in 1..=2 { try_song(tab, length) }
   tab.set_storage_full(false)
@@ -101,7 +104,7 @@ fn switch_beats(tab: BrowserTab) {
 // There are only three songs, so that the one that's taken is often the one that's there.
 test "in any tab, trying a song sets aside the player's own work, and nothing else" {
   set_time_limit(240s)
-  var rng = random.new(each(0..3)), tabs: List<BrowserTab> = [open_over_six("/"), open_tab("/")]
+  var rng = random.new(each(0..3)), tabs: List<BrowserTab> = [open_six(), open_tab("/")]
   for label in ["Add a bar", "6 E4"] { tabs[0].click(label) }
   var is_own_work = true
   for turn in 0..30 {

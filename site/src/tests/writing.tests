@@ -1,9 +1,11 @@
 import test_tabs { css, open_tab }
-import ./helpers/player {
-  Silence, bars, choose, lengths, notice, notices, open_calm, open_song, opening_lengths, pick_bar,
-  song_bars, take_down,
-}
 import ../sound/speaker { Speaker }
+import ./helpers/controls { pick_bar, take_down }
+import ./helpers/fakes { Silence }
+import ./helpers/menu { choose }
+import ./helpers/opening { four_bars_shown, open_calm, open_four_bars }
+import ./helpers/screen { bars, lengths, notice, notices }
+import ./helpers/villages { opening_lengths }
 
 with test_tabs, Speaker = Silence {}
 
@@ -22,22 +24,22 @@ test "each village offers its named chords, and the menu's own have no song" {
 }
 
 test "a song is written without changing a building, and each edit is one Undo step" {
-  tab = open_song()
-  expect bars(tab) == song_bars and lengths(tab) == opening_lengths
+  tab = open_four_bars()
+  expect bars(tab) == four_bars_shown and lengths(tab) == opening_lengths
 
   // Neither of these changes anything.
   tab.click("8 beats")
   pick_bar(tab, 1)
   for _ in 0..9 { tab.click("Undo") }
-  expect bars(tab) == song_bars[..1]
+  expect bars(tab) == four_bars_shown[..1]
   tab.click("Undo")
   expect bars(tab).is_empty() and tab.is_disabled("Undo")
   for _ in 0..10 { tab.click("Redo") }
-  expect bars(tab) == song_bars
+  expect bars(tab) == four_bars_shown
 }
 
 test "the picked bar loses a length, moves and goes" {
-  tab = open_song()
+  tab = open_four_bars()
   pick_bar(tab, 1)
   expect tab.texts(css(".lengths [aria-pressed=true]")) == ["15 C3", "9 A3", "3 E5"]
   tab.click("9 A3")
@@ -52,24 +54,25 @@ test "the picked bar loses a length, moves and goes" {
 
 test "a fourth length and a 33rd bar are refused, with the reason and with no Undo step" {
   set_time_limit(120s)
-  tab = open_song()
+  tab = open_four_bars()
   pick_bar(tab, 1)
   tab.click("20 G2")
-  expect notice(tab).starts_with("A bar holds up to three lengths.") and bars(tab) == song_bars
+  expect notice(tab).starts_with("A bar holds up to three lengths.")
+    and bars(tab) == four_bars_shown
   for _ in 0..29 { tab.click("C major (15, 5, 3)") }
   tab.click("Add a bar")
   expect notice(tab).starts_with("A song has up to 32 bars.") and notices(tab).size == 2
   expect bars(tab).size == 32 and bars(tab)[31] == "Bar 32 15 5 3 C major 4 beats"
   for _ in 0..28 { tab.click("Undo") }
-  expect bars(tab) == song_bars
+  expect bars(tab) == four_bars_shown
   tab.click("Undo")
   expect bars(tab)[3] == "Bar 4 16 3 4 beats"
 }
 
 test "a bar says what it needs, and a length that's gone can be taken out but not put in" {
-  tab = open_song()
+  tab = open_four_bars()
   take_down(tab, 25, 9)
-  expect bars(tab) == song_bars[..3] + ["Bar 4 16 3 8 beats Needs 16"]
+  expect bars(tab) == four_bars_shown[..3] + ["Bar 4 16 3 8 beats Needs 16"]
   tab.click("16 B2")
   expect bars(tab)[3] == "Bar 4 3 8 beats"
   expect tab.texts(css(".lengths button"))
