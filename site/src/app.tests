@@ -1,3 +1,4 @@
+// The page as a whole. The tests in tests/ each take one subject.
 import test_tabs { BrowserTab, css, open_tab, wait }
 import ./tests/helpers/screen { caption, houses, lengths }
 import ./tests/helpers/villages { opening_lengths }

@@ -1,4 +1,5 @@
-import test_tabs { css, open_tab, wait }
+// House, Chimney and Remove, by the pointer and by the keys.
+import test_tabs { css, open_tab }
 import ../rules/postcard
 import ../rules/sketch { sketch }
 import ../rules/tools { Tool }
@@ -6,8 +7,8 @@ import ../rules/village { Cell, Hill }
 import ./helpers/controls { aim, click_cell }
 import ./helpers/menu { earlier_villages }
 import ./helpers/opening { open_six }
-import ./helpers/screen { caption, lengths, notice, notices }
-import ./helpers/villages { broken_link, cottages_link, opening_lengths }
+import ./helpers/screen { caption, lengths, no_room }
+import ./helpers/villages { cottages_link, opening_lengths }
 
 with test_tabs
 
@@ -50,8 +51,6 @@ test "a chimney divides a string, and removing one joins the parts" {
   expect lengths(tab) == "28 24 19 15 3 9 3 2"
 }
 
-const no_room = "There's no room here for a cottage under the chimney."
-
 test "a chimney that has no room for its cottage says so, and changes nothing" {
   set_time_limit(120s)
   tab = open_six()
@@ -70,31 +69,6 @@ test "a chimney that has no room for its cottage says so, and changes nothing" {
   tab.click("Chimney")
   click_cell(tab, 1, 3)
   expect lengths(tab) == "1 2" and not tab.has_text(css("main"), no_room)
-}
-
-// A finger has no aim once it lifts, so the caption can't say it.
-test "a tap where a chimney has no room says so too" {
-  tab = open_tab(cottages_link)
-  tab.resize(390, 800)
-  tab.click("Chimney")
-  tab.finger_down(css("#village"), 80.0, 526.0)
-  tab.finger_up()
-  expect notices(tab).has(no_room) and lengths(tab) == "3"
-}
-
-test "a notice that comes again shows once, as the newest, and has its full time" {
-  tab = open_tab(cottages_link)
-  tab.click("Chimney")
-  for _ in 0..3 { click_cell(tab, 1, 2) }
-  expect notices(tab).size == 2 and notice(tab) == no_room
-  for _ in 0..3 { tab.visit(broken_link) }
-  wait(4s)
-  click_cell(tab, 1, 2)
-  expect notices(tab).size == 3 and notice(tab) == no_room
-  wait(4s)
-  expect notices(tab).size == 2 and notice(tab) == no_room
-  wait(3s)
-  expect notices(tab).is_empty()
 }
 
 // The keys climb three plots: one that's bare, one with a house, and one with a chimney as well.

@@ -1,3 +1,4 @@
+// The residents' own chords, and the concert in which they play them.
 import test_tabs { css, open_tab, wait }
 import ../rules/chords { concert_in }
 import ../rules/postcard
@@ -11,9 +12,9 @@ import ./helpers/fakes { Silence }
 import ./helpers/hearing { heard }
 import ./helpers/menu { choose }
 import ./helpers/opening { open_calm }
-import ./helpers/screen { caption, lengths }
+import ./helpers/screen { caption, houses, lengths }
 import ./helpers/stored { keep_elsewhere }
-import ./helpers/villages { cottages_link }
+import ./helpers/villages { cottages_link, opening_lengths }
 
 with test_tabs, Speaker = Silence {}
 
@@ -211,4 +212,17 @@ test "the players stand at the notes that are heard, and those are the ones that
   tab.click("End the evening")
   wait(5s)
   expect tab.count(css(".player, .bowed")) == 0
+}
+
+test "a bare hill says what to do, has a quiet evening, and can be undone" {
+  tab = open_tab("/")
+  choose(tab, "Start on a bare slope")
+  expect tab.is_visible("0 strings, 0 notes") and tab.is_visible("There’s nothing to play yet.")
+  wait(10s)
+  tab.click("Call the evening")
+  expect caption(tab) == "There are no strings, so the residents stay home tonight."
+  wait(10s)
+  expect tab.is_visible("Call the evening") and houses(tab) == 0
+  tab.click("Undo")
+  expect lengths(tab) == opening_lengths
 }

@@ -1,11 +1,12 @@
+// What happens when the browser refuses to store something.
 import test_tabs { open_tab, wait }
 import ../sound/speaker { Speaker }
 import ./helpers/controls { build_on, click_cell }
 import ./helpers/fakes { Silence }
 import ./helpers/menu { choose, earlier_villages }
-import ./helpers/opening { open_six }
-import ./helpers/screen { houses, lengths, notice, notices }
-import ./helpers/villages { long_stair_lengths, six_menu_label }
+import ./helpers/opening { four_bars_shown, open_four_bars, open_six }
+import ./helpers/screen { bars, houses, lengths, notice, notices }
+import ./helpers/villages { long_stair_lengths, opening_lengths, six_menu_label }
 
 with test_tabs, Speaker = Silence {}
 
@@ -42,6 +43,7 @@ test "the notice waits to be read, and returns if storage fills up again" {
   tab.click("Calm")
   tab.set_storage_full(true)
   choose(tab, "Start from Long Stair")
+  expect lengths(tab) == long_stair_lengths
   wait(1m)
   tab.click("OK")
   tab.set_storage_full(false)
@@ -63,4 +65,16 @@ test "a tab whose village was refused doesn't later write over another tab's" {
   click_cell(tab, 2, 13)
   other.reload()
   expect lengths(other) == "6" and notice(tab) == village_warning
+}
+
+test "a song that can't be stored gets the notice, and the next edit tries again" {
+  tab = open_four_bars()
+  tab.set_storage_full(true)
+  tab.click("Add a bar")
+  expect notice(tab) == village_warning and bars(tab).size == 5
+  tab.set_storage_full(false)
+  tab.click("1 beat")
+  expect notice(tab) == ""
+  tab.reload()
+  expect bars(tab) == four_bars_shown + ["Bar 5 Rest 1 beat"] and lengths(tab) == opening_lengths
 }

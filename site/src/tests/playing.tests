@@ -1,3 +1,4 @@
+// Plucking, strumming, sympathy and the wind.
 import random
 import test_tabs { css, open_tab, wait }
 import ../rules/presets { preset }

@@ -1,3 +1,4 @@
+// When each bar of the song is bowed or plucked.
 import test_tabs { css, wait }
 import ../panels/steadying { Steadier }
 import ../sound/speaker { Speaker }

@@ -1,5 +1,7 @@
+// Taking a shared village's song home to the player's own.
 import test_tabs { css, open_tab, wait }
 import ../rules/sketch { hollow_plots }
+import ../rules/village { Cell }
 import ../sound/speaker { Speaker }
 import ./helpers/controls { pick_bar, use_at }
 import ./helpers/fakes { Silence }
@@ -8,6 +10,8 @@ import ./helpers/menu { copied_link, earlier_villages, pick_earlier }
 import ./helpers/opening { four_bars_shown, open_four_bars, open_six }
 import ./helpers/screen { bars, caption, houses, lengths, notice }
 import ./helpers/villages { bellwether_plots, opening_lengths, six_plots, song_link }
+import ./visits/driver { compare_with_model }
+import ./visits/model { Source, Step, back_and_forth }
 
 with test_tabs, Speaker = Silence {}
 
@@ -156,4 +160,23 @@ test "a finger takes a song home on a small phone, and leaves no other button in
   tab.tap(take_home)
   expect lengths(tab) == opening_lengths and bars(tab).size == 4
   expect tab.bounding_box(css(".actions")).y - tab.bounding_box(css(".song")).y > reach
+}
+
+test "a tab that missed another's buildings or song loses neither by taking a song home" {
+  // In the second case, the other tab has deleted one of the player's two bars.
+  missed = each(Source.built(:saddle, [Cell { column: 9, row: 3 }], []), :in_history(1))
+  opening: List<Step> = [:add_bar, :add_bar, :open_link(:with_song(:slope))]
+  compare_with_model(opening + [:other_tab(missed), :take_song_home, :undo, :redo], is_frozen: true)
+}
+
+test "a song that's taken home over another pushes only the oldest off a full list" {
+  compare_with_model(
+    [:add_bar, :open_link(:with_song(:slope)), :take_song_home, :undo, :redo],
+    earlier_count: 8,
+  )
+}
+
+test "a shared village that's just the same as the player's goes home in one step" {
+  opening: List<Step> = [:open_link(:with_song(:slope)), :other_tab(:with_song(:slope))]
+  compare_with_model(opening + [:take_song_home] + back_and_forth)
 }

@@ -10,6 +10,8 @@ import ./helpers/opening { open_six }
 import ./helpers/screen { bars, lengths }
 import ./helpers/stored { keep_elsewhere, kept, listed }
 import ./helpers/villages { bellwether_plots, opening_lengths, six_menu_label, six_plots }
+import ./visits/driver { compare_with_model }
+import ./visits/model { Step }
 
 with test_tabs, Speaker = Silence {}, Steadier = Unmeasured {}
 
@@ -140,4 +142,24 @@ test "in any tab, trying a song sets aside the player's own work, and nothing el
       :build => use_at(tab, "House", 15, 8 + turn % 3)
     }
   }
+}
+
+test "a tried song stays one through each step that leaves it unedited in the player's village" {
+  set_time_limit(120s)
+  between: List<List<Step>> = [
+    [:use(:house)],
+    [:add_bar],
+    [:add_bar, :undo],
+    [:undo, :redo, :reload],
+    [:start_from(:knoll), :undo],
+    [:start_from(:knoll), :pick_earlier(0)],
+    [:start_from(:knoll), :pick_earlier(0), :open_link(:with_song(:slope)), :take_song_home],
+    [:open_link(:with_song(:slope)), :take_song_home],
+    [:open_link(:with_song(:slope)), :use(:house)],
+  ]
+
+  first: List<Step> = [:open_link(:with_song(:slope)), :take_song_home]
+  compare_with_model(
+    first + between[each(0..between.size)] + [:open_link(:with_song(:saddle)), :take_song_home]
+  )
 }

@@ -1,8 +1,9 @@
 // The ways to open the page at the start of a test.
 import test_tabs { BrowserTab, open_blank_tab, open_tab }
 import ./controls { Pointer }
+import ./menu { choose }
 import ./stored { keep_elsewhere }
-import ./villages { six_plots }
+import ./villages { cottages_link, six_plots }
 
 // With no wind, nothing sounds but what the test plays.
 pub fn open_calm() -> BrowserTab {
@@ -24,6 +25,14 @@ pub fn open_six(
   if pointer == :finger { tab.add_touch_screen() }
   if (width, height) != (1280, 800) { tab.resize(width, height) }
   tab.visit(address)
+  tab
+}
+
+// The player's own village is Bellwether Knoll, and they've just opened the link to the cottages.
+pub fn open_link_over_knoll() -> BrowserTab {
+  tab = open_tab("/")
+  choose(tab, "Start from Bellwether Knoll")
+  tab.visit(cottages_link)
   tab
 }
 

@@ -1,6 +1,9 @@
 // Reading what the page shows.
 import test_tabs { BrowserTab, css }
 
+// The caption and a notice both say this.
+pub const no_room = "There's no room here for a cottage under the chimney."
+
 // The lengths that are written on the notes that match, as in "8 20".
 pub fn lengths(tab: BrowserTab, selector: Str = ".note:not(.planned)") -> Text {
   tab.texts(css("{selector} .name")).map(label => Text(label.cut(' ').0)).join(" ")

@@ -11,8 +11,9 @@ pub const bellwether_plots = "00a05000301000102000205130001000000012001000104000
 pub const six_plots = "80000000000070000000000000000000000000000000000000000000000000"
 pub const six_menu_label = "The knoll, 2 houses, 1 note"
 
-// Two cottages that stand three plots apart.
+// Two cottages that stand three plots apart, and two that stand five apart.
 pub const cottages_link = "/#slope-10000010" + "00".repeat(27)
+pub const far_cottages = "slope-100000000010" + "00".repeat(25)
 
 // Bellwether Knoll, with a song of four bars.
 pub const song_link = "/#knoll.4fa61i0020008860-{bellwether_plots}"

@@ -6,6 +6,7 @@ import ../../rules/sketch { crowded, four_bars }
 import ../../rules/song { Bar, Song }
 import ../../rules/tools { Tool }
 import ../../rules/village { Cell, Hill, Village }
+import ../helpers/menu { pick_earlier }
 
 pub type Cells = List<Cell> where it.size <= 8
 

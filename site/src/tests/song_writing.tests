@@ -1,3 +1,4 @@
+// Adding and editing the song's bars.
 import test_tabs { css, open_tab }
 import ../sound/speaker { Speaker }
 import ./helpers/controls { pick_bar, take_down }

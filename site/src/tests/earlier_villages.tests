@@ -1,17 +1,19 @@
+// Setting a village aside, and picking it again in the menu.
 import test_tabs { BrowserTab, css, open_blank_tab, open_tab }
+import ../panels/steadying { Steadier }
 import ../rules/postcard
-import ../rules/sketch { sketch }
+import ../rules/sketch { hollow_plots, sketch }
 import ../rules/strings { notes_of }
 import ../sound/speaker { Speaker }
-import ./helpers/controls { build_on }
-import ./helpers/fakes { Silence }
-import ./helpers/menu { choose, earlier_villages, pick_earlier }
-import ./helpers/opening { open_six }
-import ./helpers/screen { lengths }
+import ./helpers/controls { build_on, pick_bar }
+import ./helpers/fakes { Silence, Unmeasured }
+import ./helpers/menu { choose, copied_link, earlier_villages, pick_earlier }
+import ./helpers/opening { four_bars_shown, open_four_bars, open_six }
+import ./helpers/screen { bars, lengths }
 import ./helpers/stored { listed }
 import ./helpers/villages { six_menu_label }
 
-with test_tabs, Speaker = Silence {}
+with test_tabs, Speaker = Silence {}, Steadier = Unmeasured {}
 
 const slope_menu_label = "The slope, 2 houses, 1 note"
 
@@ -131,4 +133,29 @@ test "a finger scrolls to the end of the longest menu" {
   expect tab.bounding_box(last).y + tab.bounding_box(last).height <= 260.0
   tab.tap(last)
   expect lengths(tab) == "1"
+}
+
+test "villages that differ only in their songs are each set aside, with their bars counted" {
+  set_time_limit(120s)
+  (three, four) =
+    ("The saddle, 18 houses, 10 notes, 3 bars", "The saddle, 18 houses, 10 notes, 4 bars")
+  tab = open_four_bars()
+  choose(tab, "Start from Long Stair")
+  expect bars(tab).is_empty() and earlier_villages(tab) == [four]
+  pick_earlier(tab, 0)
+  expect bars(tab) == four_bars_shown
+  pick_bar(tab, 3)
+  tab.click("Delete")
+  choose(tab, "Start from Harp Hollow")
+  expect bars(tab).is_empty() and earlier_villages(tab) == [three, four]
+
+  pick_earlier(tab, 0)
+  pick_bar(tab, 1)
+  for _ in 0..3 { tab.click("Delete") }
+  expect copied_link(tab) == "/#saddle-{hollow_plots}"
+  choose(tab, "Start on a bare knoll")
+  expect earlier_villages(tab) == [three, four]
+  tab.click("Add a bar")
+  choose(tab, "Start from Long Stair")
+  expect earlier_villages(tab) == ["The knoll, 0 houses, 0 notes, 1 bar", three, four]
 }
