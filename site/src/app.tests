@@ -1,5 +1,6 @@
 // The page as a whole. The tests in tests/ each take one subject.
 import test_tabs { BrowserTab, css, open_tab, wait }
+import ./tests/helpers/controls { build_on, click_cell }
 import ./tests/helpers/screen { caption, houses, lengths }
 import ./tests/helpers/villages { opening_lengths }
 
@@ -10,6 +11,19 @@ test "the page opens on a village that's already strung" {
   expect houses(tab) == 18 and tab.count(css(".chimney")) == 2
   expect tab.texts(css(".note text")).join(", ")
     == "8 · B3, 20 · G2, 6 · E4, 18 · A2, 3 · E5, 16 · B2, 15 · C3, 3 · E5, 9 · A3, 5 · G4"
+}
+
+// README.md counts plots from 1, and these are columns, which count from 0.
+test "the first village in README.md works as it's shown" {
+  tab = open_tab("/")
+  build_on(tab, :knoll, [0, 12])
+  expect tab.texts(css(".note text")) == ["12 · E3"]
+  tab.click("Chimney")
+  click_cell(tab, 8, 9)
+  expect tab.texts(css(".note text")) == ["8 · B3", "4 · B4"]
+  tab.click("Call the evening")
+  wait(6s)
+  expect caption(tab) == "The residents play B3, B4 (2:1)."
 }
 
 test "the shortcuts do what the help says" {
@@ -30,6 +44,16 @@ test "the shortcuts do what the help says" {
   expect caption(tab) == "The residents are climbing up with their bows." and tab.is_visible("Mute")
   tab.press("m")
   expect tab.is_visible("Listen")
+}
+
+test "a key that's held down calls the evening or mutes the page just once" {
+  tab = open_tab("/")
+  for (key, sound_button) in [("e", "Mute"), ("m", "Listen")] {
+    tab.key_down(key)
+    for _ in 0..3 { tab.key_repeat(key) }
+    tab.key_up(key)
+    expect tab.is_visible("End the evening") and tab.is_visible(sound_button)
+  }
 }
 
 test "on a phone, a swipe scrolls the village and a tap builds" {

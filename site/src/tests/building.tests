@@ -51,6 +51,13 @@ test "a chimney divides a string, and removing one joins the parts" {
   expect lengths(tab) == "28 24 19 15 3 9 3 2"
 }
 
+test "the caption names both the notes that a chimney would add and the one that it would lose" {
+  tab = open_six()
+  tab.click("Chimney")
+  aim(tab, 2, 9)
+  expect caption(tab) == "Plot 3, height 9. Adds B5 (2), B4 (4). Loses E4 (6)."
+}
+
 test "a chimney that has no room for its cottage says so, and changes nothing" {
   set_time_limit(120s)
   tab = open_six()

@@ -2,12 +2,15 @@
 import test_tabs { open_tab, wait }
 import ../panels/steadying { Steadier }
 import ../sound/speaker { Speaker }
-import ./helpers/controls { click_cell, pick_bar }
+import ./helpers/controls { click_cell, pick_bar, use_at }
 import ./helpers/fakes { Silence, Unmeasured }
 import ./helpers/menu { choose, copied_link, earlier_villages }
 import ./helpers/opening { open_four_bars, open_link_over_knoll, open_six }
-import ./helpers/screen { bars, lengths, notice }
-import ./helpers/villages { bellwether_lengths, cottages_link, far_cottages, six_menu_label }
+import ./helpers/screen { bars, lengths, notice, notices }
+import ./helpers/stored { listed }
+import ./helpers/villages {
+  bellwether_lengths, cottages_link, far_cottages, six_menu_label, six_plots, song_link,
+}
 import ./visits/driver { compare_with_model }
 
 with test_tabs, Speaker = Silence {}, Steadier = Unmeasured {}
@@ -148,6 +151,14 @@ test "a link to the player's own village, while it's showing, leaves it their ow
 
 test "a link to the player's own village isn't called shared, even when it follows one that is" {
   compare_with_model([:open_link(:menu(:slope)), :open_link(:kept), :undo, :redo])
+}
+
+test "a build on the player's own village sets it aside, if it was reached by a second link" {
+  tab = open_six(song_link)
+  tab.visit("/#knoll-{six_plots}")
+  expect notices(tab) == ["That link holds your own village."]
+  use_at(tab, "House", 14, 9)
+  expect lengths(tab) == "6 8" and listed(tab) == ["knoll-{six_plots}"]
 }
 
 test "a shared village stays a shared one when another tab keeps the same village" {

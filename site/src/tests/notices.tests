@@ -5,8 +5,8 @@ import ./helpers/controls { click_cell, use_at }
 import ./helpers/fakes { Silence }
 import ./helpers/menu { choose }
 import ./helpers/opening { open_six }
-import ./helpers/screen { lengths, no_room, notice, notices }
-import ./helpers/villages { broken_link, cottages_link, song_link }
+import ./helpers/screen { bars, lengths, no_room, notice, notices }
+import ./helpers/villages { bellwether_lengths, broken_link, cottages_link, song_link }
 
 with test_tabs, Speaker = Silence {}
 
@@ -51,6 +51,20 @@ test "the shared village's notice stays for its ten seconds while that village d
   expect notices(tab) == [shared_notice]
   wait(0.2s)
   expect notices(tab).is_empty()
+}
+
+test "Undo and Redo bring back no notice" {
+  tab = open_shared()
+  for label in ["Undo", "Redo"] { tab.click(label) }
+  expect lengths(tab) == bellwether_lengths and bars(tab).size == 4 and notices(tab).is_empty()
+  tab.click("Take this song home")
+  wait(6s)
+  for label in ["Undo", "Redo"] {
+    tab.click(label)
+    expect notices(tab).is_empty()
+  }
+
+  expect lengths(tab) == "6" and bars(tab).size == 4
 }
 
 // A finger has no aim once it lifts, so the caption can't say it.

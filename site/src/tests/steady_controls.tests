@@ -5,7 +5,7 @@ import ../sound/speaker { Speaker }
 import ./helpers/controls { Pointer, Spot, middle_of, press_at }
 import ./helpers/fakes { Silence }
 import ./helpers/opening { open_six }
-import ./helpers/screen { bars }
+import ./helpers/screen { bars, lengths }
 import ./helpers/stored { is_still_six }
 import ./helpers/villages { bellwether_plots }
 
@@ -17,8 +17,8 @@ fn open_shared_song(digits: Str, width: Int, height: Int, pointer: Pointer) -> B
   tab
 }
 
-fn open_eight() -> BrowserTab {
-  open_shared_song("440045004600470048004a004f004i00", 390, 800, :finger)
+fn open_eight(width: Int = 390, height: Int = 800) -> BrowserTab {
+  open_shared_song("440045004600470048004a004f004i00", width, height, :finger)
 }
 
 // Scrolls the control into view, and returns its middle.
@@ -54,6 +54,21 @@ test "six taps on one spot move a bar six places" {
   expect tune(tab) == "5 6 7 8 10 15 4 18"
   tap_often(tab, "Earlier", 6, 700ms)
   expect tune(tab) == "4 5 6 7 8 10 15 18"
+}
+
+fn space_above_bars(tab: BrowserTab) -> F64 {
+  tab.bounding_box(css("#bar-0")).y - tab.bounding_box(css(".bars")).y
+}
+
+test "space opens above the bars where the page can't scroll, and goes with the song" {
+  set_time_limit(120s)
+  tab = open_eight(420, 2400)
+  for bar in ["#bar-0", "#bar-6"] { tab.tap(css(bar)) }
+  expect space_above_bars(tab) > 100.0
+  tab.tap("Undo")
+  expect lengths(tab) == "6" and bars(tab).is_empty()
+  tab.tap("Add a bar")
+  expect space_above_bars(tab) == 0.0
 }
 
 // Presses the control with the page scrolled as far up or down as leaves it in sight.

@@ -1,9 +1,9 @@
 // Taking one song home after another.
 import random
-import test_tabs { BrowserTab, open_tab }
+import test_tabs { BrowserTab, open_blank_tab, open_tab }
 import ../panels/steadying { Steadier }
 import ../sound/speaker { Speaker }
-import ./helpers/controls { pick_bar, use_at }
+import ./helpers/controls { build_on, pick_bar, use_at }
 import ./helpers/fakes { Silence, Unmeasured }
 import ./helpers/menu { choose, earlier_villages }
 import ./helpers/opening { open_six }
@@ -51,6 +51,26 @@ test "a song that was only tried isn't set aside after a reload, but one that wa
   tab.click("2 beats")
   try_song(tab, 3)
   expect listed(tab) == [six_with("2200"), six_with("4000")]
+}
+
+test "storage's three entries keep their form, and a new browser knows a tried song by them" {
+  set_time_limit(120s)
+  tab = open_tab("/")
+  build_on(tab, :knoll, [0, 6])
+  tab.click("Add a bar")
+  try_song(tab, 1)
+  other = open_blank_tab(browser: "new")
+  for (key, text) in [
+    ("village", "\"{six_with("4100")}\""),
+    ("tried", six_with("4100")),
+    ("earlier", six_with("4000")),
+  ] {
+    expect tab.stored(:local, key) == text
+    other.store(:local, key, text)
+  }
+
+  try_song(other, 2)
+  expect kept(other) == six_with("4200") and listed(other) == [six_with("4000")]
 }
 
 test "a song that was already the player's when they took it home stays theirs" {
