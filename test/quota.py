@@ -4,7 +4,7 @@ import sys
 import unittest
 
 sys.dont_write_bytecode = True
-from support.listening import Listening
+from support.browser_test import BrowserTest
 
 FILL = """
     for (let size = 1 << 23, filler = ""; size >= 1; size /= 2) {
@@ -13,57 +13,44 @@ FILL = """
 """
 
 
-def choose(player, item):
-    player.click("Villages")
-    player.click(item)
-
-
-def build(player):
+def build(tab):
     """Raises a roof one plot further to the right than the last."""
     for key in ("ArrowRight", "Enter"):
         event = f"new KeyboardEvent('keydown', {{ key: '{key}', bubbles: true }})"
-        player.run(f"document.getElementById('village').dispatchEvent({event})")
-        player.wait(0)
+        tab.run(f"document.getElementById('village').dispatchEvent({event})")
+        tab.wait(0)
 
 
-def notices(player):
-    return player.run("[...document.querySelectorAll('[data-kind]')].map(it => it.textContent)")
-
-
-def kept(player):
-    return player.run("localStorage.village")
-
-
-class Quota(Listening):
+class Quota(BrowserTest):
     def test_a_village_that_cannot_be_set_aside_gets_a_notice_and_undo_keeps_it(self):
-        player = self.open(1)
-        choose(player, "Start on a bare knoll")
-        build(player)
-        mine = kept(player)
-        player.run(FILL)
-        choose(player, "Start from Long Stair")
-        self.assertIn("slope-", kept(player))
-        [notice] = notices(player)
+        tab = self.open_tab()
+        tab.choose("Start on a bare knoll")
+        build(tab)
+        mine = tab.kept()
+        tab.run(FILL)
+        tab.choose("Start from Long Stair")
+        self.assertIn("slope-", tab.kept())
+        [notice] = tab.notices()
         self.assertIn("the one that you left isn’t being kept", notice)
-        player.click("OK")
+        tab.click("OK")
         for _ in range(3):
-            before = kept(player)
-            build(player)
-            self.assertNotEqual(kept(player), before)
-        player.wait(1)
-        self.assertEqual(notices(player), [])
+            before = tab.kept()
+            build(tab)
+            self.assertNotEqual(tab.kept(), before)
+        tab.wait(1)
+        self.assertEqual(tab.notices(), [])
         for _ in range(4):
-            player.click("Undo")
-        self.assertEqual(kept(player), mine)
+            tab.click("Undo")
+        self.assertEqual(tab.kept(), mine)
 
     def test_browsing_the_menu_needs_no_room_for_a_list(self):
-        player = self.open(1)
-        choose(player, "Start on a bare knoll")
-        player.run("delete localStorage.earlier")
-        player.run(FILL)
-        choose(player, "Start from Long Stair")
-        self.assertIn("slope-", kept(player))
-        self.assertEqual(notices(player), [])
+        tab = self.open_tab()
+        tab.choose("Start on a bare knoll")
+        tab.run("delete localStorage.earlier")
+        tab.run(FILL)
+        tab.choose("Start from Long Stair")
+        self.assertIn("slope-", tab.kept())
+        self.assertEqual(tab.notices(), [])
 
 
 if __name__ == "__main__":

@@ -1,19 +1,15 @@
 #!/usr/bin/env python3
 """Stops real scrolls with a finger. In a page test, nothing glides on after a flick."""
 import itertools
-import os
 import random
 import sys
 import time
 import unittest
 
 sys.dont_write_bytecode = True
-from support import chromium
-from support.player import SLOPE
+from support.browser_test import BrowserTest
+from support.villages import LINK, SIX, SLOPE
 from support.visitor import Visitor
-
-SIX = "knoll-80000000000070" + "00" * 24
-LINK = "knoll.4fa61i0020008860-00a0500030100010200020513000100000001200100010400060800010a000"
 
 # Every plot has its roof at height 9, so a tool does the same wherever the picture stops.
 TERRACE = "slope-" + "".join(f"{9 - ground:x}0" for ground in SLOPE)
@@ -29,15 +25,7 @@ def zoom_in(visitor):
     time.sleep(0.3)
 
 
-class Scrolling(unittest.TestCase):
-    @classmethod
-    def setUpClass(cls):
-        cls.browser = cls.enterClassContext(chromium.start(os.environ["SITE"]))
-
-    def tearDown(self):
-        errors, self.browser.errors = self.browser.errors, []
-        self.assertEqual(errors, [])
-
+class Scrolling(BrowserTest):
     def stop(self, prepare=lambda _: None, link=LINK, mine=SIX, *, after, **gesture):
         """Returns a visitor who has just stopped a scroll. A busy machine may need a few tries."""
         for attempt in range(1, 9):
@@ -52,7 +40,7 @@ class Scrolling(unittest.TestCase):
         self.addCleanup(visitor.close)
         self.assertEqual(visitor.stored(), [SIX, ""])
         visitor.press((200, 100))
-        self.assertNotEqual(visitor.stored()[0], SIX)
+        self.assertNotEqual(visitor.kept(), SIX)
         self.assertEqual(visitor.stored()[1], SIX)
 
     def test_stopping_the_picture_builds_nothing(self):
@@ -89,7 +77,7 @@ class Scrolling(unittest.TestCase):
         self.addCleanup(visitor.close)
         self.assertEqual(visitor.stored(), [mine, ""])
         visitor.press(point, hold=timing["hold"])
-        self.assertNotIn(visitor.stored()[0], [mine, TERRACE])
+        self.assertNotIn(visitor.kept(), [mine, TERRACE])
 
 
 if __name__ == "__main__":

@@ -1,8 +1,5 @@
-"""What the scripts' tests have in common."""
-import os
-import unittest
-
-from . import chromium
+"""What the tests of the sound have in common."""
+from .browser_test import BrowserTest
 from .player import Player
 
 # These are root mean squares, where 1 is full scale.
@@ -10,19 +7,11 @@ AUDIBLE = 0.01
 SILENT = 0.0001
 
 
-class Listening(unittest.TestCase):
-    @classmethod
-    def setUpClass(cls):
-        cls.browser = cls.enterClassContext(chromium.start(os.environ["SITE"]))
-
+class Listening(BrowserTest):
     def open(self, seconds):
         player = Player(self.browser, seconds)
         self.addCleanup(player.close)
         return player
-
-    def tearDown(self):
-        errors, self.browser.errors = self.browser.errors, []
-        self.assertEqual(errors, [])
 
     def expect_strings(self, recording, lengths):
         sound = recording()

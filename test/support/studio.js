@@ -97,7 +97,7 @@ window.studio = (() => {
       const start = () => this.#ears[0].findIndex(sample => sample != 0)
       const hasEnough = () => start() >= 0 && this.#ears[1].length > start() + rate
       const deadline = AbortSignal.timeout(30_000)
-      await studio.until(() => hasEnough() || deadline.aborted)
+      while (!hasEnough() && !deadline.aborted) await new Promise(requestAnimationFrame)
       if (!hasEnough()) throw new Error(`nothing was heard, and the sound is ${this.state}`)
       this.recording = { getChannelData: ear => Float32Array.from(this.#ears[ear].slice(start())) }
     }
@@ -140,18 +140,6 @@ window.studio = (() => {
     samples(ear, from, to) {
       const part = recorder.recording.getChannelData(ear).slice(from * rate, to * rate)
       return new Uint8Array(part.buffer).toBase64()
-    },
-
-    button(label) {
-      const found = [...document.querySelectorAll("button")].find(button =>
-        (button.ariaLabel ?? button.textContent.trim()).endsWith(label)
-      )
-      if (!found) throw new Error(`no button says ${label}`)
-      return found
-    },
-
-    async until(condition) {
-      while (!condition()) await new Promise(requestAnimationFrame)
     },
   }
 })()

@@ -1,6 +1,7 @@
 """Uses the page with a finger on an upright phone, in real time and at points of the window."""
-import json
 import time
+
+from .tab import Tab
 
 # Notes when each of these events last happened.
 WATCH = """
@@ -13,47 +14,18 @@ WATCH = """
 """
 
 
-class Visitor:
+class Visitor(Tab):
     """Has a village of their own in a new browser, and has opened a link, if there is one."""
 
     def __init__(self, browser, link, mine):
-        self.browser = browser
-        self.profile = browser.call("Target.createBrowserContext")
-        target = browser.call("Target.createTarget", url="about:blank", **self.profile)
-        self.session = browser.call("Target.attachToTarget", flatten=True, **target)["sessionId"]
-        self.call("Runtime.enable")
+        super().__init__(browser)
         size = {"width": 390, "height": 800, "deviceScaleFactor": 1, "mobile": True}
         self.call("Emulation.setDeviceMetricsOverride", **size)
         self.call("Emulation.setTouchEmulationEnabled", enabled=True)
-        self.call("Page.navigate", url=f"{browser.site}icon.svg")
-        self.run(f"localStorage.village = JSON.stringify('{mine}')")
-        self.call("Page.navigate", url=f"{browser.site}#{link}")
-        self.until("document.getElementById('village') && !location.hash")
+        self.open_calm(link, mine)
 
-        # The wind would only slow the page, and a notice takes a moment to slide in.
-        self.click("Calm")
+        # A notice takes a moment to slide in.
         time.sleep(0.5)
-
-    def call(self, method, **params):
-        return self.browser.call(method, self.session, **params)
-
-    def run(self, code):
-        reply = self.call("Runtime.evaluate", expression=code, awaitPromise=True, returnByValue=True)
-        if "exceptionDetails" in reply:
-            raise RuntimeError(reply["exceptionDetails"]["exception"]["description"])
-        return reply["result"].get("value")
-
-    def until(self, condition):
-        deadline = time.monotonic() + 20
-        while not self.run(f"Boolean({condition})"):
-            if time.monotonic() > deadline:
-                raise TimeoutError(condition)
-            time.sleep(0.01)
-
-    def click(self, label):
-        """Presses a button by code, which scrolls nothing."""
-        buttons = "[...document.querySelectorAll('button')]"
-        self.run(f"{buttons}.find(it => it.textContent.trim() == {json.dumps(label)}).click()")
 
     def touch(self, kind, points, at):
         """Sends an event when it's due. It carries that time, however busy the machine is."""
@@ -86,10 +58,3 @@ class Visitor:
         self.press(point, hold=hold)
         self.until("seen.scrollend")
         return self.run("seen.scrollend > seen.pointerdown && !seen.click")
-
-    def stored(self):
-        """Gives the village that a reload would show, and the earlier ones."""
-        return self.run("[JSON.parse(localStorage.village), localStorage.earlier ?? '']")
-
-    def close(self):
-        self.browser.call("Target.disposeBrowserContext", **self.profile)
