@@ -1,6 +1,7 @@
 #!/usr/bin/env python3
 """Stops real scrolls with a finger. In a page test, nothing glides on after a flick."""
 import itertools
+import math
 import random
 import sys
 import time
@@ -26,15 +27,19 @@ def zoom_in(visitor):
 
 
 class Scrolling(BrowserTest):
-    def stop(self, prepare=lambda _: None, link=LINK, mine=SIX, *, after, **gesture):
-        """Returns a visitor who has just stopped a scroll. A busy machine may need a few tries."""
+    def stop(self, prepare=lambda _: None, link=LINK, mine=SIX, *, after, max_y=math.inf, **gesture):
+        """Returns a visitor who has just stopped a scroll, with the page at most `max_y` down.
+
+        A busy machine may need a few tries.
+        """
         for attempt in range(1, 9):
             visitor = Visitor(self.browser, link, mine)
             prepare(visitor)
-            if visitor.stop_glide(after=after / attempt, **gesture):
+            has_stopped = visitor.stop_glide(after=after / attempt, **gesture)
+            if has_stopped and visitor.run("scrollY") <= max_y:
                 return visitor
             visitor.close()
-        self.fail("the scroll always ended before the touch came")
+        self.fail("the touch always came too late")
 
     def expect_only_a_tap_to_build(self, visitor):
         self.addCleanup(visitor.close)
@@ -73,7 +78,10 @@ class Scrolling(BrowserTest):
             "page": ((200, 400), (200, 320), (100, y - 60)),
             "zoomed": ((125, 150), (65, 150), (60, y)),
         }[view]
-        visitor = self.stop(prepare, link, mine, start=start, end=end, point=point, **timing)
+
+        # If the page went further, the finger would be on a roof, where only Remove does anything.
+        gesture = {"start": start, "end": end, "point": point, "max_y": 155}
+        visitor = self.stop(prepare, link, mine, **gesture, **timing)
         self.addCleanup(visitor.close)
         self.assertEqual(visitor.stored(), [mine, ""])
         visitor.press(point, hold=timing["hold"])
