@@ -61,7 +61,9 @@ class Tab:
         self.click(item)
 
     def notices(self):
-        return self.run("[...document.querySelectorAll('[data-kind]')].map(it => it.textContent)")
+        """A toast's text ends with its buttons, from OK on, so those are cut off."""
+        texts = self.run("[...document.querySelectorAll('[data-kind]')].map(it => it.textContent)")
+        return [text.partition("OK")[0] for text in texts]
 
     def kept(self):
         """Gives the village that a reload would show."""
