@@ -85,7 +85,8 @@ claim never uses Storage.set except [town.store, town.store_tried, aside.put, as
 
 // A village becomes the player's own only if it was kept, they built it, they chose it in the
 // menu, or it's theirs with a song that they took home.
-claim never uses Showing.own except [town.load, town.change_to]
+claim never uses Showing.own except [town.load, Showing.replaced_by]
+claim never uses Showing.replaced_by except [town.change_to]
 claim never uses town.change_to except [town.build, town.start_from, town.go_home]
 
 claim before town.build(next) {
@@ -145,8 +146,8 @@ claim before town.change_to(next, _) {
 
 // The player starts trying a song only by taking it home in place of another, or of none. They stop
 // as soon as it changes, so a song that they wrote or edited is never one that they're trying.
-claim before town.change_to(next, is_trying_song) {
-  if is_trying_song {
+claim before town.change_to(next, way) {
+  if town.showing.replaced_by(next, way).is_trying_song {
     (town.showing.is_trying_song and next.song == town.showing.mine.song)
       or any Showing.with_song_taken_home(before) returned home {
         home == next and next.song != before.mine.song

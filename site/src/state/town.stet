@@ -4,7 +4,7 @@ import extra/undo
 import widgets/toasts
 import ../rules/postcard
 import ../rules/presets { preset }
-import ../rules/showing { Showing }
+import ../rules/showing { Showing, Way }
 import ../rules/strings { notes_of }
 import ../rules/village { Village }
 import ./aside
@@ -34,7 +34,7 @@ pub live can_take_song_home = @showing.with_song_taken_home() is not none
 // Takes what a tool, or an edit to the song, has made of the village that's showing.
 pub fn build(next: Village) {
   if @showing.is_shared and next != @showing.mine { aside.put(@showing.mine, none) }
-  change_to(next, @showing.is_trying_song and not @showing.is_shared and next.song == @song)
+  change_to(next, :building)
   save()
 }
 
@@ -42,7 +42,7 @@ pub fn build(next: Village) {
 pub fn start_from(next: Village) {
   catch_up()
   if next != @showing.mine { aside.put(@showing.mine, copy next) }
-  change_to(next, @showing.is_trying_song and next == @showing.mine)
+  change_to(next, :menu)
   save()
 }
 
@@ -50,23 +50,18 @@ pub fn start_from(next: Village) {
 pub fn go_home(next: Village) {
   // A song of their own is out of sight, and Undo wouldn't bring it back after a reload. One that
   // they were only trying is still in its link.
-  is_new_song = next.song != @showing.mine.song
-  if is_new_song and not @showing.is_trying_song and not @showing.mine.song.bars.is_empty() {
-    aside.put(@showing.mine, none)
-  }
-
-  // This is a step even if the shared village has the same buildings, when `visit` records none.
-  if next == @village { @history.record(@showing) }
-  change_to(next, @showing.is_trying_song or is_new_song)
+  if @showing.has_own_song() and next.song != @showing.mine.song { aside.put(@showing.mine, none) }
+  change_to(next, :taking_home)
   save()
 }
 
-fn change_to(next: Village, is_trying_song: Bool) {
-  // The village that it replaces, which may be a shared one, isn't marked too.
-  claim before Showing.own(marked, is_trying) { marked == next and is_trying == is_trying_song }
+fn change_to(next: Village, way: Way) {
+  // So what app.stet claims of this call holds of what then shows.
+  claim @showing == (old @showing).replaced_by(next, way)
 
-  visit(next)
-  @showing = Showing.own(next, is_trying_song)
+  // Each change is an Undo step, but choosing the village that's already showing isn't.
+  if way != :menu or next != @village { @history.record(@showing) }
+  @showing = @showing.replaced_by(next, way)
 }
 
 // Shows a village without saving it over the player's own.
