@@ -25,7 +25,9 @@ import ./state/aside
 import ./state/commands { press_key }
 import ./state/evening
 import ./state/hand
+import ./state/keeping
 import ./state/sharing
+import ./state/storage_warning  // Nothing calls it, but this starts its task.
 import ./state/town
 import ./state/writing
 
@@ -74,18 +76,18 @@ claim before Speaker.pluck(notes) {
 }
 
 // What's kept is the player's own village, even while a shared one is showing.
-claim before town.store(text) { spells(text, town.showing.mine) }
+claim before keeping.store(text) { spells(text, town.showing.mine) }
 
 // It's marked in storage only while the player is trying its song.
-claim before town.store_tried(text) {
+claim before keeping.store_tried(text) {
   text.is_empty() or (town.showing.is_trying_song and spells(text, town.showing.mine))
 }
 
-claim never uses Storage.set except [town.store, town.store_tried, aside.put, aside.retry]
+claim never uses Storage.set except [keeping.store, keeping.store_tried, aside.put, aside.retry]
 
 // A village becomes the player's own only if it was kept, they built it, they chose it in the
 // menu, or it's theirs with a song that they took home.
-claim never uses Showing.own except [town.load, Showing.replaced_by]
+claim never uses Showing.own except [keeping.load, Showing.replaced_by]
 claim never uses Showing.replaced_by except [town.change_to]
 claim never uses town.change_to except [town.build, town.start_from, town.go_home]
 

@@ -2,6 +2,7 @@
 import ../rules/strings { Span }
 import ../rules/tools { Change, Tool, no_room }
 import ../rules/village { Cell, Village, columns, rows }
+import ./keeping
 import ./notices
 import ./ringing
 import ./town
@@ -45,7 +46,7 @@ pub fn move_aim(across: Int, up: Int) {
 }
 
 pub fn use_tool() {
-  town.catch_up()
+  keeping.catch_up()
   ringing.wake_sound()
   if @aimed_note is some(note) { ringing.strum([note]) }
 

@@ -1,5 +1,6 @@
 // Writing the song, and the bar that's being worked on.
 import ../rules/song { Edit }
+import ./keeping
 import ./notices
 import ./ringing
 import ./town
@@ -13,7 +14,7 @@ pub fn pick(place: Size) {
 }
 
 pub fn make(change: Edit) {
-  town.catch_up()
+  keeping.catch_up()
   ringing.wake_sound()
   if town.song.refusal(change) is some(reason) {
     notices.show(reason)
@@ -35,7 +36,7 @@ pub fn make(change: Edit) {
 }
 
 pub fn take_song_home() {
-  town.catch_up()
+  keeping.catch_up()
   town.go_home(town.showing.with_song_taken_home() else return)
 
   shortfall = match town.song.bars.count(bar => not bar.needs(town.notes).is_empty()) {
