@@ -7,7 +7,7 @@ import ./panels/steadying { Scrolling, Steadier }
 import ./panels/string_list { StringList }
 import ./panels/toolbar { Toolbar }
 import ./panels/village_menu { VillageMenu }
-import ./rules/chords { concert_in }
+import ./rules/concert { concert_in }
 import ./rules/postcard { leads_to, spells }
 import ./rules/presets { preset }
 import ./rules/showing { Showing }

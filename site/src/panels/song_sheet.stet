@@ -1,8 +1,9 @@
 // The player's song, and the ways to add to it.
 import icons { Icon }
 import widgets/list_keys
-import ../rules/chords { Chord, named_chords }
+import ../rules/chords { Chord }
 import ../rules/naming { chord_name }
+import ../rules/offers { named_chords }
 import ../rules/song { Bar }
 import ../rules/strings { Length }
 import ../scene/harp { hue }

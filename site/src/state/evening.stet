@@ -1,6 +1,7 @@
 // The time of day, the song and the concert. What's bowed is worked out afresh from the village as
 // it stands, so nobody goes on bowing a string that has been taken down.
-import ../rules/chords { Chord, concert_in }
+import ../rules/chords { Chord }
+import ../rules/concert { concert_in }
 import ../rules/day { Time, length_of }
 import ../rules/harmony { complexity, descant }
 import ../rules/song { Bar, beat }

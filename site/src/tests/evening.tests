@@ -1,6 +1,6 @@
 // The residents' own chords, and the concert in which they play them.
 import test_tabs { css, open_tab, wait }
-import ../rules/chords { concert_in }
+import ../rules/concert { concert_in }
 import ../rules/postcard
 import ../rules/presets { preset }
 import ../rules/sketch { sketch }
