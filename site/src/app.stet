@@ -101,7 +101,7 @@ spec fn is_one_step(before: Village, after: Village) -> Bool {
     any cell: Cell { after == tool.applied_to(before, cell) }
   }
 
-  is_song_work = any change: Edit { after.song == before.song.edited(change) }
+  is_song_work = any song_edit: Edit { after.song == before.song.edited(song_edit) }
   is_tool_work or (is_song_work and after.hill == before.hill and after.plots == before.plots)
 }
 

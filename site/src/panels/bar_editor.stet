@@ -56,9 +56,9 @@ pub view BarEditor(place: Size, bar: Bar) {
   </div>
 }
 
-fn move(button_id: Str, change: Edit) {
+fn move(button_id: Str, song_edit: Edit) {
   Steadier.hold(button_id)
-  writing.make(change)
+  writing.make(song_edit)
 }
 
 view LengthToggle(place: Size, bar: Bar, length: Length) {

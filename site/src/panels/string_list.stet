@@ -1,4 +1,4 @@
-// The village's strings as bars, drawn to scale, whose parts can be plucked.
+// The village's strings as strips, drawn to scale, whose parts can be plucked.
 import ../rules/harmony { hertz, note_name }
 import ../rules/strings { Span, parts_of, strings_of }
 import ../scene/harp { hue }

@@ -79,7 +79,7 @@ pub spec fn is_longest_first(notes: [Span]) -> Bool {
   }
 }
 
-// This and `beats` are the claims' own, so that they don't share a mistake in `Chord.rank`.
+// This and `is_better` are the claims' own, so that they don't share a mistake in `Chord.rank`.
 spec fn score(chord: Chord) -> Int {
   complexity(chord.bass.length(), chord.middle.length())
     + complexity(chord.bass.length(), chord.top.length())
@@ -87,7 +87,7 @@ spec fn score(chord: Chord) -> Int {
 }
 
 // The first is simpler. Or they tie, and it has the longer note where they first differ.
-pub spec fn beats(a: Chord, b: Chord) -> Bool {
+pub spec fn is_better(a: Chord, b: Chord) -> Bool {
   if score(a) != score(b) { return score(a) < score(b) }
   if a.bass.length() != b.bass.length() { return a.bass.length() > b.bass.length() }
   if a.middle.length() != b.middle.length() { return a.middle.length() > b.middle.length() }

@@ -1,6 +1,6 @@
 // How the villagers choose the evening's chords.
 import ./chords {
-  Chord, beats, has_length_of, is_longest_first, is_made_of, is_triad, is_triad_over,
+  Chord, has_length_of, is_better, is_longest_first, is_made_of, is_triad, is_triad_over,
   one_of_each_length, triads_over,
 }
 import ./strings { Span, is_real_note, notes_of }
@@ -25,7 +25,7 @@ pub fn concert_in(village: Village) -> List<Chord> {
 fn choose_chords(notes: [Span]) -> List<Chord> {
   claim every chord in result { is_made_of(chord, notes) }
   claim result.is_empty() == notes.is_empty()
-  claim every chord in result { beats_all_over(chord, chord.bass, notes) }
+  claim every chord in result { is_best_over(chord, chord.bass, notes) }
   claim is_in_order(result)
 
   // A bass that has a triad is left out only if six others have better ones.
@@ -33,7 +33,7 @@ fn choose_chords(notes: [Span]) -> List<Chord> {
   claim every bass in notes {
     has_no_triad(bass, notes)
       or has_chord_over(bass, result)
-      or (result.size == 6 and every chord in result { beats_all_over(chord, bass, notes) })
+      or (result.size == 6 and every chord in result { is_best_over(chord, bass, notes) })
   }
 
   // With no triad to play, there's one duet or solo, which has every length.
@@ -43,7 +43,7 @@ fn choose_chords(notes: [Span]) -> List<Chord> {
   }
 
   // The concert opens with the simplest triad of all.
-  claim result.is_empty() or every bass in notes { beats_all_over(result[0], bass, notes) }
+  claim result.is_empty() or every bass in notes { is_best_over(result[0], bass, notes) }
 
   choices = one_of_each_length(notes)
   var triads = simplest_over_each(choices)
@@ -53,7 +53,7 @@ fn choose_chords(notes: [Span]) -> List<Chord> {
     return [Chord { bass, middle: top, top }]
   }
 
-  prove every chord in triads { beats_all_over(chord, chord.bass, notes) } by {
+  prove every chord in triads { is_best_over(chord, chord.bass, notes) } by {
     twins_change_nothing(chord, choices, notes)
   }
 
@@ -62,12 +62,12 @@ fn choose_chords(notes: [Span]) -> List<Chord> {
   triads.truncate(chords_in_a_concert)
   prove every bass in notes {
     if not has_no_triad(bass, notes) {
-      beats_all_over(triads[0], bass, notes)
+      is_best_over(triads[0], bass, notes)
         and (has_chord_over(bass, triads)
-          or (triads.size == 6 and every chord in triads { beats_all_over(chord, bass, notes) }))
+          or (triads.size == 6 and every chord in triads { is_best_over(chord, bass, notes) }))
     }
   } by {
-    earlier_chords_beat(all, bass, notes)
+    earlier_chords_are_better(all, bass, notes)
   }
 
   triads
@@ -76,7 +76,7 @@ fn choose_chords(notes: [Span]) -> List<Chord> {
 fn simplest_over_each(notes: [Span]) -> List<Chord> {
   proved require is_longest_first(notes)
   claim every chord in result { is_triad(chord) and is_made_of(chord, notes) }
-  claim every chord in result { beats_all_over(chord, chord.bass, notes) }
+  claim every chord in result { is_best_over(chord, chord.bass, notes) }
   claim is_in_order(result)
   claim every bass in notes { has_no_triad(bass, notes) or has_chord_over(bass, result) }
 
@@ -100,7 +100,7 @@ fn simplest_over_each(notes: [Span]) -> List<Chord> {
 
 fn simplest_over(bass: Span, notes: [Span]) -> Chord? {
   claim if result is some(chord) {
-    is_triad_over(chord, bass, notes) and beats_all_over(chord, bass, notes)
+    is_triad_over(chord, bass, notes) and is_best_over(chord, bass, notes)
   } else {
     has_no_triad(bass, notes)
   }
@@ -108,11 +108,11 @@ fn simplest_over(bass: Span, notes: [Span]) -> Chord? {
   triads_over(bass, notes).min_by(chord => chord.rank())
 }
 
-// Each has a bass of its own, and beats those that follow it.
+// Each has a bass of its own, and is better than those that follow it.
 spec fn is_in_order(chords: [Chord]) -> Bool {
   every j in 0..chords.size {
     every i in 0..j {
-      beats(chords[i], chords[j]) and chords[i].bass.length() != chords[j].bass.length()
+      is_better(chords[i], chords[j]) and chords[i].bass.length() != chords[j].bass.length()
     }
   }
 }
@@ -127,29 +127,29 @@ spec fn has_no_triad(bass: Span, notes: [Span]) -> Bool {
   }
 }
 
-// If the notes can make a triad over this bass, the chord is a triad that none of those beats.
-spec fn beats_all_over(chord: Chord, bass: Span, notes: [Span]) -> Bool {
+// If the notes can make a triad over this bass, the chord is a triad and none of those is better.
+spec fn is_best_over(chord: Chord, bass: Span, notes: [Span]) -> Bool {
   every middle in notes {
     every top in notes {
       rival = Chord { bass, middle, top }
-      if is_triad(rival) { is_triad(chord) and not beats(rival, chord) }
+      if is_triad(rival) { is_triad(chord) and not is_better(rival, chord) }
     }
   }
 }
 
 proof fn twins_change_nothing(chord: Chord, choices: [Span], notes: [Span]) {
   require every note in notes { has_length_of(note, choices) }
-  require beats_all_over(chord, chord.bass, choices)
-  claim beats_all_over(chord, chord.bass, notes)
+  require is_best_over(chord, chord.bass, choices)
+  claim is_best_over(chord, chord.bass, notes)
 }
 
-// The chords that come before a bass's own beat every triad over it.
-proof fn earlier_chords_beat(chords: [Chord], bass: Span, notes: [Span]) {
+// The chords that come before a bass's own are better than every triad over it.
+proof fn earlier_chords_are_better(chords: [Chord], bass: Span, notes: [Span]) {
   require is_in_order(chords)
-  require every chord in chords { is_triad(chord) and beats_all_over(chord, chord.bass, notes) }
+  require every chord in chords { is_triad(chord) and is_best_over(chord, chord.bass, notes) }
   claim every j in 0..chords.size {
     every i in 0..=j {
-      if chords[j].bass.length() == bass.length() { beats_all_over(chords[i], bass, notes) }
+      if chords[j].bass.length() == bass.length() { is_best_over(chords[i], bass, notes) }
     }
   }
 }

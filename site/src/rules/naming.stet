@@ -18,8 +18,8 @@ pub fn triad_name(bass: Length, middle: Length, top: Length) -> Text? {
   lengths = [bass, middle, top]
   for quality in Quality.all {
     for root in lengths {
-      if lengths.any(third => are_as(root, third, quality.root, quality.third))
-          and lengths.any(fifth => are_as(root, fifth, quality.root, quality.fifth)) {
+      if lengths.any(third => are_as_in_any_octave(root, third, quality.root, quality.third))
+          and lengths.any(fifth => are_as_in_any_octave(root, fifth, quality.root, quality.fifth)) {
         return "{note_letter(root)} {quality.name}"
       }
     }
@@ -29,7 +29,9 @@ pub fn triad_name(bass: Length, middle: Length, top: Length) -> Text? {
 }
 
 // The lengths are as p is to q, give or take octaves.
-fn are_as(a: Length, b: Length, p: Int, q: Int) -> Bool { odd_part(a * q) == odd_part(b * p) }
+fn are_as_in_any_octave(a: Length, b: Length, p: Int, q: Int) -> Bool {
+  odd_part(a * q) == odd_part(b * p)
+}
 
 fn odd_part(number: Int) -> Int {
   var rest = number

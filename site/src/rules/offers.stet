@@ -1,6 +1,7 @@
 // The named chords that the song's panel offers.
 import ./chords {
-  Chord, beats, has_length_of, is_made_of, is_triad, is_triad_over, one_of_each_length, triads_over,
+  Chord, has_length_of, is_better, is_made_of, is_triad, is_triad_over, one_of_each_length,
+  triads_over,
 }
 import ./strings { Span }
 
@@ -27,17 +28,17 @@ spec fn is_named_triad(chord: Chord, notes: [Span]) -> Bool {
   is_triad(chord) and is_made_of(chord, notes) and chord.name() is not none
 }
 
-// Each has a name of its own, and beats those that follow it.
+// Each has a name of its own, and is better than those that follow it.
 spec fn is_one_of_each_name(chords: [Chord]) -> Bool {
   every j in 0..chords.size {
     every i in 0..j {
-      chords[i].name() != chords[j].name() and beats(chords[i], chords[j])
+      chords[i].name() != chords[j].name() and is_better(chords[i], chords[j])
     }
   }
 }
 
 spec fn has_as_good(rival: Chord, chords: [Chord]) -> Bool {
-  any chord in chords { chord.name() == rival.name() and not beats(rival, chord) }
+  any chord in chords { chord.name() == rival.name() and not is_better(rival, chord) }
 }
 
 proof fn twin_is_as_good(rival: Chord, choices: [Span], chords: [Chord]) {

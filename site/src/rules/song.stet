@@ -63,8 +63,8 @@ pub type Edit =
   | delete(place: Size)
 
 // Returns the reason, if the edit would take the song past one of its limits.
-pub fn Song.refusal(self, change: Edit) -> Text? {
-  match change {
+pub fn Song.refusal(self, song_edit: Edit) -> Text? {
+  match song_edit {
     :append(_) if @bars.size == max_bars => "A song has up to 32 bars. Delete one to make room."
     :alter(place, :put_in(length))
       if @bars.get(place) is some(bar) and bar.is_too_full_for(length) =>
@@ -78,11 +78,11 @@ fn Bar.is_too_full_for(self, length: Length) -> Bool {
 }
 
 // An edit changes nothing if it's refused, or if its bar has gone, as it may have in another tab.
-pub fn Song.edited(self, change: Edit) -> Song {
-  claim if @refusal(change) is not none { result == self }
+pub fn Song.edited(self, song_edit: Edit) -> Song {
+  claim if @refusal(song_edit) is not none { result == self }
 
   // An edit does what it says, and leaves every other bar as it was.
-  claim match change {
+  claim match song_edit {
     :append(bar) => result.bars == if @bars.size < 32 { @bars + [bar] } else { @bars }
     :alter(place, how) if place < @bars.size =>
       result.bars == @bars.with_item_at(place, @bars[place].altered(how))
@@ -93,7 +93,7 @@ pub fn Song.edited(self, change: Edit) -> Song {
   }
 
   var bars = @bars
-  match change {
+  match song_edit {
     :append(bar) if bars.size < max_bars => bars.push(bar)
     :alter(place, how) if place < bars.size => bars[place] = bars[place].altered(how)
     :move_earlier(place) if 0 < place < bars.size => bars.swap(place - 1, place)

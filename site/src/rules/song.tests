@@ -1,9 +1,9 @@
 import ./presets { preset }
 import ./strings { notes_of }
 
-fn song_of(changes: [Edit]) -> Song {
+fn song_of(edits: [Edit]) -> Song {
   var song = Song {}
-  for change in changes { song = song.edited(change) }
+  for song_edit in edits { song = song.edited(song_edit) }
   song
 }
 
@@ -27,7 +27,7 @@ test "a song takes 32 bars, and refuses a 33rd" {
 
 test "bars move and go, and an edit past either end changes nothing" {
   song = Song { bars: beat_choices.map(beats => Bar { beats }) }
-  (change, expected) = each(
+  (song_edit, expected) = each(
     (Edit.move_earlier(1), "2148"),
     (:move_later(2), "1284"),
     (:delete(1), "148"),
@@ -36,7 +36,7 @@ test "bars move and go, and an edit past either end changes nothing" {
     (:delete(4), "1248"),
     (:alter(4, :last_for(1)), "1248"),
   )
-  expect song.edited(change).bars.map(bar => "{bar.beats}").join("") == expected
+  expect song.edited(song_edit).bars.map(bar => "{bar.beats}").join("") == expected
 }
 
 test "a bar is played whole or not at all" {

@@ -6,7 +6,7 @@ import ./layout { middle_x, plot_x, string_y }
 // What would become of a note if the tool were used.
 pub type Fate = kept | planned | doomed
 
-// A bowed string glows for a whole bar, so its swing is kept small and its label stands clear.
+// A bowed string glows for seconds on end, so its swing is kept small and its label stands clear.
 const bowed_swing = 14.0
 
 pub view Note(note: Span, fate: Fate, is_bowed: Bool = false) {

@@ -13,19 +13,19 @@ pub fn pick(place: Size) {
   if town.song.bars.get(place) is some(bar) { ringing.pluck_bar(bar) }
 }
 
-pub fn make(change: Edit) {
+pub fn make(song_edit: Edit) {
   keeping.catch_up()
   ringing.wake_sound()
-  if town.song.refusal(change) is some(reason) {
+  if town.song.refusal(song_edit) is some(reason) {
     notices.show(reason)
     return
   }
 
-  next = town.village.with_song(town.song.edited(change))
+  next = town.village.with_song(town.song.edited(song_edit))
   if next != town.village { town.build(next) }
 
   last = max(town.song.bars.size - 1, 0)
-  match change {
+  match song_edit {
     :append(_) => pick(last)
     :alter(place, :put_in(_) | :take_out(_)) => pick(place)
     :alter(_, :last_for(_)) => {}

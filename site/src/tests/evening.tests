@@ -84,7 +84,7 @@ test "a concert that loses most of its chords still ends on the first" {
   tab.click("Call the evening")
   wait(36s)
 
-  // This is the sixth bar, and the village that's left has three chords.
+  // This is the concert's sixth turn, and the village that's left has three chords.
   var village = preset(:saddle)
   for (column, row) in [(1, 12), (6, 9), (24, 7)] { village.take_down(Cell { column, row }) }
   tab.visit("/#{postcard.write(village)}")
@@ -160,7 +160,7 @@ test "a chord carries on when one of its notes gains a twin" {
 
 type Builds = List<(Tool, Cell)> where it.size <= 8
 
-test "within a bar, a chord is struck just when its lengths change" (builds: Builds) {
+test "within a turn, a chord is struck just when its lengths change" (builds: Builds) {
   tab = open_calm()
   tab.click("Call the evening")
   wait(5200ms)

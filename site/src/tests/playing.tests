@@ -162,10 +162,10 @@ test "a gale through thirty twin strings doesn't flood the speaker" {
   expect heard(:blown).size == 30 and 1 <= heard(:hummed).size <= 3
 }
 
-test "the list's bars are all drawn to one scale" {
-  bars = open_calm().bounding_boxes(css(".string button"))
+test "the list's strips are all drawn to one scale" {
+  strips = open_calm().bounding_boxes(css(".string button"))
   for i, length in [8.0, 20.0, 6.0, 18.0, 3.0, 16.0, 15.0, 3.0, 9.0, 5.0] {
-    expect bars[i].width.is_near(length * bars[0].width / 8.0, 1.0)
+    expect strips[i].width.is_near(length * strips[0].width / 8.0, 1.0)
   }
 }
 

@@ -10,7 +10,7 @@ import ./helpers/screen { bars, caption }
 
 with test_tabs, Speaker = Silence {}, Steadier = Unmeasured {}
 
-test "the residents bow the song once, and then their usual seven bars" {
+test "the residents bow the song once, and then their usual seven chords" {
   tab = open_four_bars()
   expect play(tab, 54s) == [
     "0.00: 15 9 3", "3.00: 20", "3.75:", "5.25: 16 3", "11.25: 18 9 6", "17.25: 9 6 3",
