@@ -52,6 +52,9 @@ main.starry { --night: 1 }
 
 :where(.painted *) { fill: var(--lit-paint) }
 
+/* The color in which a length is written. Its element sets --hue, from `hue` in harp.stet. */
+.tinted { --tint: oklch(0.84 0.11 var(--hue)); color: var(--tint) }
+
 .panels {
   display: grid;
   grid-template-columns: repeat(auto-fit, minmax(min(100%, 420px), 1fr));

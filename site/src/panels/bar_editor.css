@@ -15,7 +15,6 @@ p { margin: 0 }
 button { min-height: 40px }
 .lengths, .moves { display: flex; flex-wrap: wrap; gap: 6px }
 .lengths { flex: 1 1 560px }
-.lengths button { color: var(--tint) }
 .lengths small { color: inherit }
 .lengths [aria-pressed=true] { border-color: var(--tint); background: var(--tint); color: var(--background) }
 .lengths .missing { border: 2px dashed var(--tint); background: none; color: var(--tint) }

@@ -65,8 +65,9 @@ view LengthToggle(place: Size, bar: Bar, length: Length) {
   live is_in = bar.lengths.has(length)
 
   <button
+    class="tinted"
     class.missing={bar.needs(town.notes).has(length)}
-    style.--tint="oklch(0.84 0.11 {hue(length)})"
+    style.--hue="{hue(length)}"
     aria-pressed={@is_in}
     on.click={writing.make(:alter(place, if @is_in { :take_out(length) } else { :put_in(length) }))}
   >

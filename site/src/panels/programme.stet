@@ -30,7 +30,7 @@ view ChordButton(chord: Chord) {
     </strong>
     <span class="names">
       for length in chord.lengths() {
-        <span style.color="oklch(0.84 0.11 {hue(length)})">" {note_name(length)}"</span>
+        <span class="tinted" style.--hue="{hue(length)}">" {note_name(length)}"</span>
       }
     </span>
     if chord.name() is some(name) { <small>" {name}"</small> }

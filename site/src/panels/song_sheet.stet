@@ -77,7 +77,7 @@ view BarButton(place: Size, bar: Bar) {
     <strong>
       if bar.lengths.is_empty() { " Rest" }
       for length in bar.lengths {
-        <span style.color="oklch(0.84 0.11 {hue(length)})">" {length}"</span>
+        <span class="tinted" style.--hue="{hue(length)}">" {length}"</span>
       }
     </strong>
     if chord_name(bar.lengths) is some(name) { <small class="chord-name">" {name}"</small> }

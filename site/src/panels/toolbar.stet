@@ -1,12 +1,12 @@
-// The tools, and a line that says what the chosen one is about to do.
+// The controls under the picture: the tools, Undo, the wind and the evening, with their caption.
 import icons { Icon }
-import ../rules/harmony { note_name, ratio }
-import ../rules/tools { Tool, no_room }
+import ../rules/tools { Tool }
 import ../rules/wind { Wind }
 import ../state/evening
 import ../state/hand
 import ../state/town
 import ../state/weather
+import ./caption { caption }
 
 pub view Toolbar() {
   <div class="toolbar">
@@ -68,40 +68,5 @@ view ToolIcon(tool: Tool) {
     :chimney => <Icon name={icons.brick_wall}/>
     :remove => <Icon name={icons.pickaxe}/>
     :strum => <Icon name={icons.music}/>
-  }
-}
-
-fn caption() -> Text {
-  cell = hand.aim else return news() else hand.tool.hint
-  "Plot {cell.column + 1}, height {cell.row}. {outcome()}"
-}
-
-fn outcome() -> Text {
-  if hand.aimed_note is some(note) {
-    return "Plucks {note_name(note.length())} ({note.length()})."
-  }
-
-  if hand.lacks_room { return no_room }
-  hand.change?.describe() else hand.tool.hint
-}
-
-fn news() -> Text? {
-  if evening.chord is some(chord) {
-    names = chord.lengths().map(note_name).join(", ")
-    if chord.lengths().size == 1 { return "The residents play {names}." }
-    return "The residents play {names} ({ratio(chord.lengths())})."
-  }
-
-  if evening.time is :song(place) and evening.bar is some(bar) {
-    names = bar.lengths.map(note_name).join(", ")
-    deed = if evening.bowed.is_empty() { "rest" } else { "play {names}" }
-    return "Bar {place + 1} of your song. The residents {deed}."
-  }
-
-  match evening.time {
-    :day(_) => none
-    _ if evening.chords.is_empty() => "There are no strings, so the residents stay home tonight."
-    :night => "The residents climb down to bed."
-    else => "The residents are climbing up with their bows."
   }
 }
