@@ -48,5 +48,6 @@ task follow_scrolling {
   await Window.wait_for(["touchstart"])
   if window.visual_viewport is some(viewport) { viewport.on_scroll(event => hear_scroll(event)) }
 
+  // A listener lasts only as long as the task that added it, so this task must never end.
   await until false
 }
